@@ -10,13 +10,16 @@ pub type Light = Int where 0 <= it <= full_light
 
 pub const full_light = 100_000_000
 
+// No tag is large enough to hold more.
+const max_samples = 1 << 30
+
 // A curve that's fit for linking. Its samples are the light at evenly spaced drives, from none to
 // full, and straight lines join them. A profile may hold samples that don't make such a curve.
 pub type Curve { pub readonly samples: List<i32> }
   claim is_usable(@samples)
 
 pub spec fn is_usable(samples: [i32]) -> Bool {
-  samples.size >= 2
+  2 <= samples.size <= max_samples
     and not runs_backward(samples)
     and every sample in samples { 0 <= sample <= full_light }
 }
@@ -27,13 +30,13 @@ pub spec fn runs_backward(samples: [i32]) -> Bool {
   }
 }
 
-pub type CurveFault = too_short | backward(at: Int, count: Int) | out_of_range
+pub type CurveFault = wrong_size | backward(number: Int, count: Int) | out_of_range
 
 pub CurveFault is Shown {
   fn text(self) -> Text {
     match self {
-      :too_short => "has fewer than 2 samples"
-      :backward(at, count) => "runs backward at sample {at + 1} of {count}"
+      :wrong_size => "needs at least 2 samples, and no more than a tag can hold"
+      :backward(number, count) => "runs backward at sample {number} of {count}"
       :out_of_range => "has a sample outside 0 to 1"
     }
   }
@@ -43,11 +46,11 @@ pub fn Curve.new(samples: [i32]) -> Curve {
   claim succeeds == is_usable(samples)
   claim if succeeds { result.samples == samples }
 
-  if samples.size < 2 { fail CurveFault.too_short }
+  if not (2 <= samples.size <= max_samples) { fail CurveFault.wrong_size }
   for at in 1..samples.size {
     invariant not runs_backward(samples[..at])
 
-    if samples[at] < samples[at - 1] { fail CurveFault.backward(at, samples.size) }
+    if samples[at] < samples[at - 1] { fail CurveFault.backward(at + 1, samples.size) }
   }
 
   if not samples.all(sample => 0 <= sample <= full_light) { fail CurveFault.out_of_range }

@@ -8,14 +8,14 @@ test "samples are joined by straight lines" {
 }
 
 test "the smallest step backward is refused, wherever it is" {
-  expect Curve([1, 0, 5, 9]) fails :backward(1, 4)
-  expect Curve([0, 5, 4, 9]) fails :backward(2, 4)
-  expect Curve([0, 5, 9, 8]) fails :backward(3, 4)
+  expect Curve([1, 0, 5, 9]) fails :backward(2, 4)
+  expect Curve([0, 5, 4, 9]) fails :backward(3, 4)
+  expect Curve([0, 5, 9, 8]) fails :backward(4, 4)
 }
 
 test "a curve needs two samples, from 0 to 1" {
-  expect Curve([]) fails :too_short
-  expect Curve([7]) fails :too_short
+  expect Curve([]) fails :wrong_size
+  expect Curve([7]) fails :wrong_size
   expect Curve([-1, 7]) fails :out_of_range
   expect Curve([0, 100_000_001]) fails :out_of_range
 }
