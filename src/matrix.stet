@@ -87,3 +87,17 @@ fn ratio(numerator: i128, denominator: i128) -> Amount {
     Amount { numerator, denominator }
   }
 }
+
+// A tag lists red's X, Y and Z, then green's, and then blue's.
+pub fn Matrix.numbers(self) -> List<i32> {
+  (r, g, b) = (@red, @green, @blue)
+  [r[0], r[1], r[2], g[0], g[1], g[2], b[0], b[1], b[2]]
+}
+
+pub fn Matrix.from_numbers(numbers: [i32]) -> Matrix? {
+  claim (result is none) == (numbers.size != 9)
+  claim if result is some(matrix) { matrix.numbers() == numbers }
+
+  [rx, ry, rz, gx, gy, gz, bx, by, bz] = numbers else return none
+  Matrix { red: [rx, ry, rz], green: [gx, gy, gz], blue: [bx, by, bz] }
+}

@@ -1,0 +1,20 @@
+// Profiles that several modules' tests share.
+import ./fixed
+import ./matrix { Matrix }
+import ./profile { Profile }
+import ./tags { Channel }
+
+pub const straight: List<i32> = [0, 100_000_000]
+
+// A matrix in which each channel has an axis to itself, so that answers can be worked by hand.
+pub fn diagonal(red: i32, green: i32, blue: i32) -> Matrix {
+  Matrix { red: [red, 0, 0], green: [0, green, 0], blue: [0, 0, blue] }
+}
+
+// The three curves share one block.
+pub fn profile_of(matrix: Matrix, samples: [i32] = straight) -> Profile {
+  var profile = Profile()
+  for channel in Channel.all { profile.set(tags.curve(channel), fixed.encode(samples)) }
+  profile.set(tags.matrix, fixed.encode(matrix.numbers()))
+  profile
+}

@@ -1,0 +1,14 @@
+// The tags that this program knows.
+import ./signature { Signature }
+
+pub type Channel = red | green | blue
+
+pub const name = known("name")
+pub const matrix = known("mtrx")
+const curves = [known("rcrv"), known("gcrv"), known("bcrv")]
+
+pub fn curve(channel: Channel) -> Signature { curves[Int(channel)] }
+
+fn known(text: Str) -> Signature {
+  Signature.read(text) else panic("a signature has four letters")
+}
