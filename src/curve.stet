@@ -133,6 +133,12 @@ fn Curve.count_darker(self, light: Int) -> Int {
   (full_drive + 1).partition_point(drive => @light_at(Drive(drive)) < light)
 }
 
+pub proof fn light_stays_in_range(curve: Curve) {
+  claim every drive: Drive { curve.darkest() <= curve.light(drive) <= curve.brightest() } by {
+    prove curve.light(drive) == curve.light_at(drive)
+  }
+}
+
 proof fn more_drive_is_never_darker(curve: Curve) {
   claim every low: Drive, high: Drive {
     if low <= high { curve.light(low) <= curve.light(high) }

@@ -61,13 +61,7 @@ fn Matrix.mix_axis(self, lights: [Light; 3], axis: Int) -> Coordinate {
 // Returns the amounts of red, green and blue light that make a color, by Cramer's rule.
 pub fn Matrix.unmix(self, color: Color) -> [Amount; 3] {
   proved require @is_invertible()
-  claim result[0].denominator == result[1].denominator == result[2].denominator
-  claim every axis in 0..3 {
-    result[0].numerator * @red[axis]
-        + result[1].numerator * @green[axis]
-        + result[2].numerator * @blue[axis]
-      == color[axis] * result[0].denominator
-  }
+  claim @makes(result, color)
 
   determinant = @determinant()
   [
@@ -75,6 +69,22 @@ pub fn Matrix.unmix(self, color: Color) -> [Amount; 3] {
     ratio(triple_product(color, @blue, @red), determinant),
     ratio(triple_product(color, @red, @green), determinant),
   ]
+}
+
+// These amounts of red, green and blue add up to exactly this color.
+pub spec fn Matrix.makes(self, amounts: [Amount; 3], color: Color) -> Bool {
+  (r, g, b) = (amounts[0], amounts[1], amounts[2])
+  r.denominator == g.denominator == b.denominator and every axis in 0..3 {
+    r.numerator * @red[axis] + g.numerator * @green[axis] + b.numerator * @blue[axis]
+      == color[axis] * r.denominator
+  }
+}
+
+pub proof fn unmixing_undoes_mixing(matrix: Matrix, lights: [Light; 3]) {
+  require not matrix.is_singular()
+  claim every channel, amount in matrix.unmix(matrix.mix(lights)) {
+    amount.numerator == lights[channel] * amount.denominator
+  }
 }
 
 fn ratio(numerator: i128, denominator: i128) -> Amount {

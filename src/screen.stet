@@ -1,6 +1,6 @@
 // A screen is a profile that's fit for linking. Only a Screen can be linked, and this module makes
 // one only from curves that never run backward and a matrix that can be inverted.
-import ./curve { Curve, CurveFault, Drive }
+import ./curve { Curve, CurveFault, Drive, Light }
 import ./fixed
 import ./matrix { Color, Matrix }
 import ./profile { Profile }
@@ -63,11 +63,11 @@ pub fn Screen.color_of(self, signal: Signal) -> Color {
         + @curves[2].light(signal[2]) * @matrix.blue[axis]
   }
 
-  @matrix.mix([
-    @curves[0].light_at(signal[0]),
-    @curves[1].light_at(signal[1]),
-    @curves[2].light_at(signal[2]),
-  ])
+  @matrix.mix(@lights(signal))
+}
+
+pub fn Screen.lights(self, signal: Signal) -> [Light; 3] {
+  [@curves[0].light_at(signal[0]), @curves[1].light_at(signal[1]), @curves[2].light_at(signal[2])]
 }
 
 pub spec fn is_linkable(profile: Profile) -> Bool {

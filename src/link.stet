@@ -1,0 +1,135 @@
+// Links two screens: finds the signals that make the target show what the source shows.
+import ./curve { Curve, Drive, Light, light_stays_in_range }
+import ./grid { Grid }
+import ./matrix { Amount, unmixing_undoes_mixing }
+import ./screen { Screen, Signal }
+
+pub data Link { source: Screen, target: Screen }
+
+pub type Table {
+  pub readonly link: Link,
+  pub readonly grid: Grid,
+  // The corrected signal for each of the grid's colors.
+  pub readonly entries: List<Signal>,
+  // The positions of the entries that were clipped.
+  pub readonly clipped: List<Size>,
+}
+
+pub fn Table.new(take link: Link, grid: Grid) -> Table {
+  claim result.link == old link and result.grid == grid
+  claim result.entries.size == grid.size()
+  claim every index, entry in result.entries { (old link).is_best(grid.signal(index), entry) }
+
+  // Each color that's out of the target's range is listed once, and no other is.
+  claim result.clipped
+    == range_list(0, grid.size()).filter(index => not (old link).can_show(grid.signal(index)))
+
+  var entries = List<Signal>(), clipped = List<Size>()
+  entries.reserve(grid.size())
+  for index in 0..grid.size() {
+    invariant entries.size == index
+    invariant every done, entry in entries { link.is_best(grid.signal(done), entry) }
+    invariant clipped == range_list(0, index).filter(done => not link.can_show(grid.signal(done)))
+
+    correction = link.correct(grid.signal(index))
+    entries.push(correction.signal)
+    if correction.is_clipped { clipped.push(index) }
+  }
+
+  Table { link, grid, entries, clipped }
+}
+
+// Returns the light that each of the target's channels needs, to match the source's color.
+pub fn Link.needs(self, signal: Signal) -> [Amount; 3] {
+  claim @target.matrix.makes(result, @source.color_of(signal))
+
+  @target.matrix.unmix(@source.color_of(signal))
+}
+
+// Where an amount of light stands against a channel's range.
+pub type Fit = below | within | above
+
+pub fn fit(amount: Amount, curve: Curve) -> Fit {
+  if amount.numerator < amount.denominator * curve.darkest() { return :below }
+  if amount.numerator > amount.denominator * curve.brightest() { return :above }
+  :within
+}
+
+data Correction { signal: Signal, is_clipped: Bool }
+
+fn Link.correct(self, signal: Signal) -> Correction {
+  claim result.is_clipped == not @can_show(signal)
+  claim @is_best(signal, result.signal)
+
+  needs = @needs(signal)
+  curves = @target.curves
+  Correction {
+    signal: [
+      best_drive(curves[0], needs[0], signal[0]),
+      best_drive(curves[1], needs[1], signal[1]),
+      best_drive(curves[2], needs[2], signal[2]),
+    ],
+    is_clipped: [0, 1, 2].any(channel => fit(needs[channel], curves[channel]) is not :within),
+  }
+}
+
+fn best_drive(curve: Curve, amount: Amount, uncorrected: Drive) -> Drive {
+  claim curve.is_nearest(result, rounded(amount))
+
+  proof light_stays_in_range(curve)
+  curve.drive_for(clip(amount, curve), uncorrected)
+}
+
+// Returns the light in the channel's range that's nearest to the amount.
+fn clip(amount: Amount, curve: Curve) -> Light {
+  claim result == max(curve.darkest(), min(rounded(amount), curve.brightest()))
+
+  match fit(amount, curve) {
+    :below => curve.darkest()
+    :above => curve.brightest()
+    :within => Light((2 * amount.numerator + amount.denominator) / (2 * amount.denominator))
+  }
+}
+
+// Each channel of the target can give the light that's needed of it.
+spec fn Link.can_show(self, signal: Signal) -> Bool {
+  opaque
+  every channel in 0..3 {
+    is_in_range(@needs(signal)[channel], @target.curves[channel])
+  }
+}
+
+spec fn is_in_range(amount: Amount, curve: Curve) -> Bool {
+  curve.darkest() * amount.denominator <= amount.numerator <= curve.brightest() * amount.denominator
+}
+
+// In each channel, no other drive comes nearer to the light that's needed.
+spec fn Link.is_best(self, signal: Signal, corrected: Signal) -> Bool {
+  opaque
+  every channel in 0..3 {
+    @target.curves[channel].is_nearest(corrected[channel], rounded(@needs(signal)[channel]))
+  }
+}
+
+spec fn rounded(amount: Amount) -> Int {
+  (2 * amount.numerator + amount.denominator).floor_div(2 * amount.denominator)
+}
+
+// There are no false alarms: if any signal makes the target show a color, that color isn't listed.
+pub proof fn a_matching_color_is_never_clipped(link: Link, signal: Signal, matching: Signal) {
+  require link.target.color_of(matching) == link.source.color_of(signal)
+  claim link.can_show(signal)
+
+  lights = link.target.lights(matching)
+  unmixing_undoes_mixing(link.target.matrix, lights)
+  needs = link.needs(signal)
+  prove every channel in 0..3 { is_in_range(needs[channel], link.target.curves[channel]) } by {
+    whole_amount_is_in_range(needs[channel], link.target.curves[channel], lights[channel])
+  }
+}
+
+proof fn whole_amount_is_in_range(amount: Amount, curve: Curve, light: Light) {
+  require amount.numerator == light * amount.denominator
+  require curve.darkest() <= light <= curve.brightest()
+  claim is_in_range(amount, curve)
+}

@@ -1,0 +1,75 @@
+import ./fixtures { diagonal, profile_of, straight }
+import ./matrix { Matrix }
+
+fn screen_of(matrix: Matrix, samples: [i32] = straight) -> Screen {
+  Screen.from_profile(profile_of(matrix, samples))
+}
+
+fn table_of(take source: Screen, take target: Screen, steps: Int) -> Table {
+  Table(Link { source, target }, Grid { steps })
+}
+
+test "a brighter target is turned down, and nothing is clipped" {
+  table = table_of(screen_of(diagonal(1, 1, 1)), screen_of(diagonal(3, 5, 1)), 2)
+  expect table.entries[7] == [21_845, 13_107, 65_535]
+  expect table.clipped.is_empty()
+}
+
+test "an entry that's clipped in several channels is counted once" {
+  table = table_of(screen_of(diagonal(2, 2, 1)), screen_of(diagonal(1, 1, 1)), 2)
+  expect table.clipped == [1, 2, 3, 5, 6, 7]
+  expect table.entries[3] == [65_535, 65_535, 0]
+}
+
+test "a color that needs negative light is clipped" {
+  washed_out = Matrix { red: [4, 1, 0], green: [0, 4, 0], blue: [0, 0, 4] }
+  table = table_of(screen_of(diagonal(4, 4, 4)), screen_of(washed_out), 2)
+  expect table.clipped == [1, 5]
+  expect table.entries[1] == [65_535, 0, 0]
+  expect table.entries[3] == [65_535, 49_151, 0]
+}
+
+test "clipping is counted even if it's too slight to survive rounding" {
+  n = i32.max_value()
+  table = table_of(screen_of(diagonal(n, n, n)), screen_of(diagonal(n - 1, n, n)), 2)
+  expect table.clipped == [1, 3, 5, 7]
+}
+
+test "the range ends where the target's curves do" {
+  narrow = screen_of(diagonal(1, 1, 1), [10_000_000, 90_000_000])
+  table = table_of(screen_of(diagonal(1, 1, 1)), narrow, 3)
+  expect table.clipped.size == 26 and not table.clipped.has(13)
+}
+
+test "a screen that's linked to itself needs no correction" (
+  matrix: Matrix,
+  lights: List<Light>,
+  ends: [Light; 2],
+) {
+  if not matrix.is_invertible() { return }
+  screen = screen_of(matrix, (lights + [ends[0], ends[1]]).sorted().map(light => i32(light)))
+  table = table_of(screen, screen, 4)
+  expect table.clipped.is_empty()
+  for index, entry in table.entries { expect entry == table.grid.signal(index) }
+}
+
+// This only ever runs the screens forward, so it shares no inverse with the code.
+test "both screens show the same color for an entry that isn't listed" (from: Matrix, to: Matrix) {
+  if not from.is_invertible() or not to.is_invertible() { return }
+  source = screen_of(from, [0, 5_000_000, 30_000_000])
+  target = screen_of(to, [0, 20_000_000, 100_000_000])
+  half_step = 1222  // One drive adds at most 80,000,000 / 32,767.5 of the target's light.
+  table = table_of(source, target, 4)
+  for index, entry in table.entries {
+    if table.clipped.has(index) {
+      expect entry.has(0) or entry.has(65_535)
+      continue
+    }
+
+    for axis in 0..3 {
+      reach = Int(to.red[axis]).abs() + Int(to.green[axis]).abs() + Int(to.blue[axis]).abs()
+      error = target.color_of(entry)[axis] - source.color_of(table.grid.signal(index))[axis]
+      expect error.abs() <= half_step * reach
+    }
+  }
+}
