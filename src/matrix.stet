@@ -7,6 +7,8 @@ import ./curve { Light, full_light }
 // One channel's CIE X, Y and Z, in cd/m², in fixed point with five decimal places.
 pub type Primary = [i32; 3]
 
+pub const units_per_candela = 100_000
+
 pub data Matrix { red: Primary, green: Primary, blue: Primary }
 
 // The X, Y and Z of mixed light. The unit is a Primary's times a Light's.

@@ -9,6 +9,11 @@ const curves = [known("rcrv"), known("gcrv"), known("bcrv")]
 
 pub fn curve(channel: Channel) -> Signature { curves[Int(channel)] }
 
+// These are the tags that come from measurements.
+pub spec fn is_measured(signature: Signature) -> Bool {
+  signature == matrix or curves.has(signature)
+}
+
 fn known(text: Str) -> Signature {
   Signature.read(text) else panic("a signature has four letters")
 }

@@ -1,0 +1,148 @@
+// Turns a colorimeter's readings into a screen's curves and matrix. The readings aren't smoothed:
+// if they run backward, so does the curve, and linking is blocked.
+import csv
+import ./curve { full_light }
+import ./fixed
+import ./matrix { Matrix, Primary, units_per_candela }
+import ./profile { Profile }
+import ./tags { Channel }
+import ./signature { Signature }
+
+const full_level = 255
+
+// Between two readings, a screen is taken to follow this usual power law.
+const gamma = 2.2
+
+type Level = Int where 0 <= it <= full_level
+type Finite = F64 where it.is_finite(), "must be a finite number"
+
+// A color that was sent to the screen, and the light that came back, in cd/m².
+data Patch { red: Level, green: Level, blue: Level, x: Finite, y: Finite, z: Finite }
+
+Patch is csv.Csv { x as "X", y as "Y", z as "Z" }
+
+// How many channels were lit.
+fn Patch.lit_count(self) -> Int { [@red, @green, @blue].count(level => level > 0) }
+
+fn Patch.shows_only(self, channel: Channel, level: Level) -> Bool {
+  [@red, @green, @blue][Int(channel)] == level and @red + @green + @blue == level
+}
+
+pub type MeasurementError =
+  | no_black
+  | no_full_level(Channel)
+  | no_light(Channel)
+  | too_large(Channel)
+
+pub MeasurementError is Shown {
+  fn text(self) -> Text {
+    match self {
+      :no_black => "black (0,0,0) wasn't measured"
+      :no_full_level(channel) => "{channel.name} wasn't measured alone at level 255"
+      :no_light(channel) => "{channel.name} at level 255 is no brighter than black"
+      :too_large(channel) => "a reading of {channel.name} is too large for a profile's numbers"
+    }
+  }
+}
+
+pub data Calibration {
+  curves: [List<i32>; 3],
+  matrix: Matrix,
+  // Patches that lit several channels, which say nothing about any one of them.
+  unused_patches: Int,
+}
+
+pub fn calibrate(csv_text: Str) -> Calibration {
+  patches = csv.decode<Patch>(csv_text, ',', csv.RecordOptions { trim_cells: true })
+  red = Ramp(patches, :red)
+  green = Ramp(patches, :green)
+  blue = Ramp(patches, :blue)
+  Calibration {
+    curves: [red.samples(), green.samples(), blue.samples()],
+    matrix: Matrix { red: red.primary, green: green.primary, blue: blue.primary },
+    unused_patches: patches.count(patch => patch.lit_count() > 1),
+  }
+}
+
+// Replaces a profile's curves and matrix.
+pub fn Calibration.write_to(self, edit profile: Profile) {
+  claim every other: Signature {
+    tags.is_measured(other) or profile.get(other) == (old profile).get(other)
+  }
+
+  for channel in Channel.all {
+    profile.set(tags.curve(channel), fixed.encode(@curves[Int(channel)]))
+  }
+
+  profile.set(tags.matrix, fixed.encode(@matrix.numbers()))
+}
+
+// One channel's readings, with the glow of the black screen taken off. The steps are in order, from
+// level 0 to the full level.
+data Ramp { primary: Primary, steps: List<Step> }
+
+data Step { level: Level, light: i32 }
+
+fn Ramp.new(patches: [Patch], channel: Channel) -> Ramp {
+  black = mean_reading(patches, channel, 0) else fail MeasurementError.no_black
+  full =
+    mean_reading(patches, channel, full_level) else fail MeasurementError.no_full_level(channel)
+  primary = [
+    to_fixed(full.x - black.x, units_per_candela, channel),
+    to_fixed(full.y - black.y, units_per_candela, channel),
+    to_fixed(full.z - black.z, units_per_candela, channel),
+  ]
+  if full.y <= black.y { fail MeasurementError.no_light(channel) }
+
+  var steps = List<Step>()
+  for level in 0..=full_level {
+    reading = mean_reading(patches, channel, level) else continue
+    share = (reading.y - black.y) / (full.y - black.y)
+    steps.push(Step { level, light: to_fixed(share, full_light, channel) })
+  }
+
+  Ramp { primary, steps }
+}
+
+data Reading { x: F64, y: F64, z: F64 }
+
+fn mean_reading(patches: [Patch], channel: Channel, level: Level) -> Reading? {
+  repeats = patches.filter(patch => patch.shows_only(channel, level))
+  if repeats.is_empty() { return none }
+  count = F64(repeats.size)
+  Reading {
+    x: repeats.sum(patch => patch.x) / count,
+    y: repeats.sum(patch => patch.y) / count,
+    z: repeats.sum(patch => patch.z) / count,
+  }
+}
+
+fn to_fixed(value: F64, units_in_one: Int, channel: Channel) -> i32 {
+  units = (value * F64(units_in_one)).round().to_int(i32.min_value(), i32.max_value())
+  i32(units else fail MeasurementError.too_large(channel))
+}
+
+// Returns a sample for each of the 256 levels.
+fn Ramp.samples(self) -> List<i32> {
+  var samples: List<i32> = [@steps[0].light]
+  for at in 1..@steps.size {
+    (from, to) = (@steps[at - 1], @steps[at])
+    for level in from.level + 1..to.level { samples.push(light_between(from, to, level)) }
+    samples.push(to.light)
+  }
+
+  samples
+}
+
+fn light_between(from: Step, to: Step, level: Int) -> i32 {
+  start = signed_power(F64(from.light), 1.0 / gamma)
+  end = signed_power(F64(to.light), 1.0 / gamma)
+  part = F64(level - from.level) / F64(to.level - from.level)
+  light = signed_power(start + (end - start) * part, gamma)
+  i32(light.round().to_int() else panic("it lies between two whole numbers"))
+}
+
+// A reading that's darker than black has negative light.
+fn signed_power(base: F64, exponent: F64) -> F64 {
+  if base < 0.0 { -(-base).pow(exponent) } else { base.pow(exponent) }
+}

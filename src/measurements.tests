@@ -1,0 +1,67 @@
+import ./curve { Curve }
+
+const fewest = """
+  red,green,blue,X,Y,Z
+  0,0,0,1,1,1
+  255,0,0,42,21,3
+  0,255,0,37,73,13
+  0,0,255,19,8,96.00001
+
+  """
+
+test "the matrix is the three primaries, less the glow of black" {
+  expect calibrate(fewest).matrix == Matrix {
+    red: [4_100_000, 2_000_000, 200_000],
+    green: [3_600_000, 7_200_000, 1_200_000],
+    blue: [1_800_000, 700_000, 9_500_001],
+  }
+}
+
+test "with no readings between black and full, a curve is the power law" {
+  samples = calibrate(fewest).curves[each(0..3)]
+  expect samples.size == 256
+  expect (samples[0], samples[51], samples[255]) == (0, 2_899_119, 100_000_000)
+}
+
+test "readings may come in any order, and repeats are averaged" {
+  calibration = calibrate("{fewest}100,0,0, 9, 5, 1\n50,0,0,3,2,1\n100,0,0,9,7,1\n")
+  expect (calibration.curves[0][50], calibration.curves[0][100]) == (5_000_000, 25_000_000)
+  expect calibration.curves[1] == calibrate(fewest).curves[1]
+}
+
+test "patches that mix channels are counted, and change nothing" {
+  expect calibrate("{fewest}255,255,255,95,100,108\n9,9,0,1,1,1\n")
+    == Calibration { ..calibrate(fewest), unused_patches: 2 }
+}
+
+test "readings that run backward make a curve that's refused" {
+  rows = each("100,0,0,9,6,1\n200,0,0,9,5.999,1", "9,0,0,1,0.99,1", "250,0,0,42,21.01,3")
+  expect Curve(calibrate("{fewest}{rows}").curves[0]) fails :backward(_, _)
+}
+
+test "a curve runs backward only if its readings do" (readings: Map<u8, u8>, is_rising: Bool) {
+  levels = readings.keys().filter(level => 0 < level < 255).sorted()
+  var lights = levels.map(level => Int(readings[level]) % 23)
+  if is_rising { lights.sort() }
+  var text = "{fewest}"
+  for at, level in levels { text += "{level},0,0,0,{lights[at]},0\n" }
+
+  samples = calibrate(text).curves[0]
+  expect samples.is_sorted() == (lights.is_sorted() and lights.all(light => 1 <= light <= 21))
+  for at, level in levels { expect samples[level] == (lights[at] - 1) * 5_000_000 }
+}
+
+test "measurements that can't describe a screen are refused" {
+  expect calibrate("red,green,blue,X,Y,Z") fails MeasurementError.no_black
+  expect calibrate(fewest.replace("0,255,0", "0,254,0")) fails MeasurementError.no_full_level(
+    :green
+  )
+  expect calibrate(fewest.replace("19,8,", "19,1,")) fails MeasurementError.no_light(:blue)
+  expect calibrate(fewest.replace("42", "21476")) fails MeasurementError.too_large(:red)
+  expect calibrate("{fewest}5,0,0,1,1e300,1") fails MeasurementError.too_large(:red)
+}
+
+test "a cell that isn't a level or a number is refused, with its line" {
+  row = each("256,0,0,1,1,1", "-1,0,0,1,1,1", "5,0,0,1,NaN,1", "5,0,0,inf,1,1", "5,0,0,1,,1")
+  expect calibrate("{fewest}{row}") fails csv.RecordError { line: 6, .. }
+}
