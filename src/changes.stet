@@ -5,12 +5,19 @@ import ./profile_format { decode, encode }
 import ./signature { Signature }
 import ./tags
 
-pub type Change = | calibrate(Calibration, name: Text?)
+pub type Change = calibrate(Calibration, name: Text?) | set(Signature, List<u8>) | remove(Signature)
+
+pub data NoSuchTag { signature: Signature }
+
+pub NoSuchTag is Shown {
+  fn text(self) -> Text { "it has no tag {@signature}" }
+}
 
 // Calibrating can also start a profile, in a file that's missing or empty.
 pub fn Change.may_create(self) -> Bool {
   match self {
     :calibrate(_, _) => true
+    :set(_, _) | :remove(_) => false
   }
 }
 
@@ -22,12 +29,20 @@ pub fn Change.apply(self, file: [u8]) -> List<u8> {
     }
   }
 
+  claim if succeeds and self is :set(signature, bytes) {
+    decode(result).get(signature) == some(bytes[..])
+  }
+
+  claim if succeeds and self is :remove(signature) { decode(result).get(signature) is none }
+
   var edited = if file.is_empty() and @may_create() { Profile() } else { decode(file) }
   match self {
     :calibrate(calibration, name) => {
       if name is some(text) { edited.set(tags.name, text) }
       calibration.write_to(edit edited)
     }
+    :set(signature, bytes) => edited.set(signature, bytes)
+    :remove(signature) => if not edited.remove(signature) { fail NoSuchTag { signature } }
   }
 
   encode(edited)
@@ -37,5 +52,6 @@ spec fn Change.names(self, signature: Signature) -> Bool {
   match self {
     :calibrate(_, name) =>
       tags.is_measured(signature) or (signature == tags.name and name is not none)
+    :set(named, _) | :remove(named) => signature == named
   }
 }

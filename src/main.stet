@@ -1,18 +1,31 @@
 // monlink: the command line, and what each command does.
 import cli
+import codec
 import system
-import ./changes { Change }
+import ./changes { Change, NoSuchTag }
+import ./failure { refusal }
 import ./screen
+import ./signature { Signature }
 import ./storage
 import ./tags
+import ./values
 
 // Builds monitor profiles from measurements, and links them into color correction tables.
 type Command =
   | build(measurements: cli.File, Build)  // make a profile from a CSV file, or recalibrate one
+  | get(profile: cli.File, tag: Signature, Form)  // print a tag's value
+  | set(profile: cli.File, tag: Signature, value: Words, Form)  // change or add a tag
+  | remove(profile: cli.File, tag: Signature)  // remove a tag
+
+type Words = List<Text> where it.size > 0
 
 data Build {
   out: cli.File,  // the profile; if it exists, its other tags are kept
   name: Text?,    // a name for the screen
+}
+
+data Form {
+  hex: Bool,  // the value is the tag's bytes, in hex
 }
 
 Command is cli.Cli
@@ -24,6 +37,24 @@ fn build(measurements: cli.File, options: Build) {
   if calibration.unused_patches > 0 {
     tell("note: ignored {calibration.unused_patches.with_noun("patch", "patches")} of mixed color")
   }
+}
+
+fn get(file: cli.File, signature: Signature, form: Form) {
+  saved = storage.read_profile(file)
+  bytes = saved.get(signature) else fail refusal("{file.text()}: {NoSuchTag { signature }}")
+  value = if form.hex { some(codec.hex(bytes)) } else { values.show(tags.kind(signature), bytes) }
+  Console.print(value else fail refusal("tag {signature} can only be shown with --hex"))
+}
+
+fn set(file: cli.File, signature: Signature, value: Str, form: Form) {
+  kind = tags.kind(signature)
+  bytes = {
+    if form.hex { values.parse_hex(kind, value) } else { values.parse(kind, value) }
+  } catch e {
+    fail refusal("tag {signature} {e}")
+  }
+
+  change_profile(file, :set(signature, bytes))
 }
 
 // A profile that can't be linked is still saved, so that it can be inspected and mended.
@@ -38,6 +69,9 @@ fn tell(message: Str) { Log.line("monlink: {system.unquoted_line(message)}") }
 fn run(command: Command) {
   match command {
     :build(measurements, options) => build(measurements, options)
+    :get(file, signature, form) => get(file, signature, form)
+    :set(file, signature, words, form) => set(file, signature, words.join(" "), form)
+    :remove(file, signature) => change_profile(file, :remove(signature))
   }
 }
 

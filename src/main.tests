@@ -1,6 +1,7 @@
 // These tests run the real main on a simulated machine.
 import server/scenarios {
-  CommandResult, check_all_or_nothing, read_file, read_file_bytes, run_command, write_file,
+  CommandResult, check_all_or_nothing, check_concurrent, read_file, read_file_bytes, run_command,
+  write_file,
 }
 import ./profile { Profile, Span, Tag }
 import ./profile_format
@@ -85,6 +86,57 @@ test "bad or missing measurements make no profile" with scenarios {
   })
 }
 
-test "whatever fails, a profile is the old one or the new one" with scenarios {
-  with_tool(() => check_all_or_nothing("build office.csv -o laptop"))
+test "editing a curve leaves the others that shared its block" with scenarios {
+  with_tool(() => {
+    for tag in ["rcrv", "gcrv", "bcrv"] {
+      expect run_command("set laptop {tag} 0 0.25 1") == CommandResult {}
+    }
+
+    directory = saved_profile("laptop").tags
+    expect directory[1].span == directory[2].span == directory[3].span
+    expect run_command("set laptop gcrv 0 0.75 1") == CommandResult {}
+    expect run_command("get laptop gcrv") == CommandResult { stdout: "0 0.75 1\n" }
+    expect run_command("remove laptop rcrv")
+      == CommandResult { stderr: "monlink: warning: laptop can't be linked: tag rcrv is missing\n" }
+    expect run_command("get laptop bcrv") == CommandResult { stdout: "0 0.25 1\n" }
+  })
+}
+
+test "an unknown tag outlives the tags that it overlapped" with scenarios {
+  with_tool(() => {
+    add_foreign_tag()
+    expect run_command("set laptop name Left screen") == CommandResult {}
+    expect run_command("remove laptop rcrv").exit_code == 0
+    expect run_command("get laptop name").stdout == "Left screen\n"
+    expect run_command("get laptop 0x00ff1b0a --hex").stdout == "746f700000\n"
+  })
+}
+
+test "a refused edit changes nothing" with scenarios {
+  with_tool(() => {
+    before = read_file_bytes("laptop")
+    expect run_command("set laptop mtrx 1 -2 3") == refused("tag mtrx needs 9 numbers")
+    expect run_command("set laptop rcvr 00 01") == refused("tag rcvr is unknown, so it needs --hex")
+    expect run_command("remove laptop gone") == refused("laptop: it has no tag gone")
+    expect run_command("get laptop gone") == refused("laptop: it has no tag gone")
+    expect run_command("set laptop toolong 1").exit_code == 2
+    expect read_file_bytes("laptop") == before
+    expect run_command("set typo name x").exit_code == 2
+    expect read_file_bytes("typo") is none
+  })
+}
+
+table Writer | arguments: Str {
+  build      | "build office.csv -o laptop"
+  set        | "set laptop acme --hex c0ffee"
+  remove     | "remove laptop name"
+}
+
+test "whatever fails, a file is the old one or the new one" (writer: Writer) with scenarios {
+  with_tool(() => check_all_or_nothing(writer.arguments))
+}
+
+test "two commands at once act as if one ran after the other" (first: Writer, second: Writer)
+    with scenarios {
+  with_tool(() => check_concurrent(first.arguments, second.arguments))
 }

@@ -7,10 +7,19 @@ import ./measurements { Calibration }
 import ./profile { Profile }
 import ./profile_format
 
+fn read_bytes(file: cli.File) -> List<u8> {
+  io.read(file.path()) catch e { fail file_error(e) }
+}
+
 pub fn read_measurements(file: cli.File) -> Calibration {
-  bytes = io.read(file.path()) catch e { fail file_error(e) }
+  bytes = read_bytes(file)
   text = bytes.utf8() else fail refusal("{file.text()}: it isn't UTF-8 text")
   measurements.calibrate(text) catch e { fail refusal("{file.text()}: {e}") }
+}
+
+pub fn read_profile(file: cli.File) -> Profile {
+  bytes = read_bytes(file)
+  profile_format.decode(bytes) catch e { fail refusal("{file.text()}: {e}") }
 }
 
 // Changes a profile all at once or not at all, taking turns with other runs. Returns what it saved.

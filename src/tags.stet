@@ -9,6 +9,14 @@ const curves = [known("rcrv"), known("gcrv"), known("bcrv")]
 
 pub fn curve(channel: Channel) -> Signature { curves[Int(channel)] }
 
+pub type Kind = text | curve | matrix | unknown
+
+pub fn kind(signature: Signature) -> Kind {
+  if signature == name { return :text }
+  if signature == matrix { return :matrix }
+  if curves.has(signature) { :curve } else { :unknown }
+}
+
 // These are the tags that come from measurements.
 pub spec fn is_measured(signature: Signature) -> Bool {
   signature == matrix or curves.has(signature)
