@@ -4,6 +4,7 @@ import codec
 import system
 import ./changes { Change, NoSuchTag }
 import ./failure { refusal }
+import ./inspection
 import ./screen
 import ./signature { Signature }
 import ./storage
@@ -13,6 +14,7 @@ import ./values
 // Builds monitor profiles from measurements, and links them into color correction tables.
 type Command =
   | build(measurements: cli.File, Build)  // make a profile from a CSV file, or recalibrate one
+  | inspect(profile: cli.File)  // list a profile's tags, and say whether it can be linked
   | get(profile: cli.File, tag: Signature, Form)  // print a tag's value
   | set(profile: cli.File, tag: Signature, value: Words, Form)  // change or add a tag
   | remove(profile: cli.File, tag: Signature)  // remove a tag
@@ -37,6 +39,10 @@ fn build(measurements: cli.File, options: Build) {
   if calibration.unused_patches > 0 {
     tell("note: ignored {calibration.unused_patches.with_noun("patch", "patches")} of mixed color")
   }
+}
+
+fn inspect(file: cli.File) {
+  for line in inspection.lines(storage.read_profile(file)) { Console.print(line) }
 }
 
 fn get(file: cli.File, signature: Signature, form: Form) {
@@ -69,6 +75,7 @@ fn tell(message: Str) { Log.line("monlink: {system.unquoted_line(message)}") }
 fn run(command: Command) {
   match command {
     :build(measurements, options) => build(measurements, options)
+    :inspect(file) => inspect(file)
     :get(file, signature, form) => get(file, signature, form)
     :set(file, signature, words, form) => set(file, signature, words.join(" "), form)
     :remove(file, signature) => change_profile(file, :remove(signature))

@@ -86,6 +86,18 @@ test "bad or missing measurements make no profile" with scenarios {
   })
 }
 
+test "inspect lists a profile, and refuses a damaged one" with scenarios {
+  with_tool(() => {
+    add_foreign_tag()
+    listing = run_command("inspect laptop").stdout.lines()
+    expect listing[1] == "name            0      6  Laptop (shares bytes with 0x00ff1b0a)"
+    expect listing.last() == "It can be linked."
+
+    write_file("half", (read_file_bytes("laptop") else [])[..1000])
+    expect run_command("inspect half") == refused("half: the profile is cut short")
+  })
+}
+
 test "editing a curve leaves the others that shared its block" with scenarios {
   with_tool(() => {
     for tag in ["rcrv", "gcrv", "bcrv"] {

@@ -70,7 +70,7 @@ fn Profile.position(self, signature: Signature) -> Int? {
   @tags.find_where(tag => tag.signature == signature)
 }
 
-fn Profile.block(self, span: Span) -> [u8] {
+pub fn Profile.block(self, span: Span) -> [u8] {
   require span.end() <= @data.size
 
   @data[span.offset..span.end()]
