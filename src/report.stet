@@ -1,0 +1,50 @@
+// Says which of a table's colors the second screen can't show.
+import codec
+import ./curve { Curve, full_light }
+import ./link { Table, fit }
+import ./matrix { Amount }
+import ./screen { Signal }
+import ./tags { Channel }
+
+// Passes `print` a line for each clipped entry, under a heading.
+pub fn list_clipped(table: Table, print: fn(Str)) {
+  if table.clipped.is_empty() { return }
+  print("color    sent as  out of range, as a share of the channel's full light")
+  for index in table.clipped { print(clipped_line(table, index)) }
+  print("")
+}
+
+pub fn summary(table: Table) -> Text {
+  clipped = table.clipped.size.with_commas()
+  sampled = table.entries.size.with_commas()
+  "Clipped to the second screen's range: {clipped} of {sampled} sampled colors."
+}
+
+fn clipped_line(table: Table, index: Size) -> Text {
+  signal = table.grid.signal(index)
+  needs = table.link.needs(signal)
+  reasons = Channel.all.filter_map(channel => {
+    "{channel.name} {try excess(needs[Int(channel)], table.link.target.curves[Int(channel)])}"
+  })
+
+  "{hex_color(signal)}  {hex_color(table.entries[index])}  {reasons.join(", ")}"
+}
+
+// Says how far an amount is outside a channel's range, or returns none if it's inside.
+fn excess(amount: Amount, curve: Curve) -> Text? {
+  light = F64(amount.numerator) / F64(amount.denominator)
+  match fit(amount, curve) {
+    :below => "{percent(F64(curve.darkest()) - light)} under"
+    :above => "{percent(light - F64(curve.brightest()))} over"
+    :within => none
+  }
+}
+
+fn percent(light: F64) -> Text {
+  share = 100.0 * light / F64(full_light)
+  if share < 0.01 { "<0.01%" } else { "{share.to_fixed(2)}%" }
+}
+
+fn hex_color(signal: Signal) -> Text {
+  "#{codec.hex(signal.map(drive => u8((Int(drive) + 128) / 257)))}"
+}

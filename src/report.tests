@@ -1,0 +1,46 @@
+import ./fixtures { diagonal, profile_of }
+import ./grid { Grid }
+import ./link { Link }
+import ./matrix { Matrix }
+import ./screen { Screen }
+
+fn table_between(from: Matrix, to: Matrix, steps: Int) -> Table {
+  source = Screen.from_profile(profile_of(from))
+  target = Screen.from_profile(profile_of(to))
+  Table(Link { source, target }, Grid { steps })
+}
+
+// Returns the lines that name a color.
+fn listed(table: Table) -> List<Text> {
+  var lines = List<Text>()
+  list_clipped(table, line => if line.starts_with("#") { lines.push(line) })
+  lines
+}
+
+test "each line says which channels are out of range, and how far" {
+  washed_out = Matrix { red: [4, 1, 0], green: [0, 4, 0], blue: [0, 0, 4] }
+  table = table_between(diagonal(4, 4, 6), washed_out, 2)
+  expect listed(table) == [
+    "#ff0000  #ff0000  green 25.00% under",
+    "#0000ff  #0000ff  blue 50.00% over",
+    "#ff00ff  #ff00ff  green 25.00% under, blue 50.00% over",
+    "#00ffff  #00ffff  blue 50.00% over",
+    "#ffffff  #ffbfff  blue 50.00% over",
+  ]
+  expect summary(table) == "Clipped to the second screen's range: 5 of 8 sampled colors."
+}
+
+test "the slightest clipping isn't shown as none" {
+  n = i32.max_value()
+  expect listed(table_between(diagonal(n, n, n), diagonal(n - 1, n, n), 2)).first()
+    == "#ff0000  #ff0000  red <0.01% over"
+}
+
+test "every clipped entry has a line of its own, with a reason" (from: Matrix, to: Matrix) {
+  if not from.is_invertible() or not to.is_invertible() { return }
+  table = table_between(from, to, 3)
+  lines = listed(table)
+  expect lines.size == Set.of(lines.map(line => copy line[..7])).size == table.clipped.size
+  expect lines.all(line => line.ends_with("over") or line.ends_with("under"))
+  expect summary(table).contains(": {lines.size} of 27 ")
+}
