@@ -3,9 +3,13 @@ import cli
 import codec
 import system
 import ./changes { Change, NoSuchTag }
-import ./failure { refusal }
+import ./failure { Failure, refusal }
+import ./grid { Grid, Steps }
 import ./inspection
-import ./screen
+import ./link { Link, Table }
+import ./profile { Profile }
+import ./report
+import ./screen { Screen }
 import ./signature { Signature }
 import ./storage
 import ./tags
@@ -18,6 +22,7 @@ type Command =
   | get(profile: cli.File, tag: Signature, Form)  // print a tag's value
   | set(profile: cli.File, tag: Signature, value: Words, Form)  // change or add a tag
   | remove(profile: cli.File, tag: Signature)  // remove a tag
+  | link(first: cli.File, second: cli.File, Linking)  // make the second screen match the first
 
 type Words = List<Text> where it.size > 0
 
@@ -30,8 +35,15 @@ data Form {
   hex: Bool,  // the value is the tag's bytes, in hex
 }
 
+data Linking {
+  out: cli.File,     // the correction table, as a .cube file
+  grid: Steps = 17,  // how many steps to sample in each channel
+  summary: Bool,     // count the clipped colors, but don't list them
+}
+
 Command is cli.Cli
 Build is cli.Cli { out as "-o --out PROFILE", name as "--name NAME" }
+Linking is cli.Cli { out as "-o --out TABLE" }
 
 fn build(measurements: cli.File, options: Build) {
   calibration = storage.read_measurements(measurements)
@@ -66,7 +78,28 @@ fn set(file: cli.File, signature: Signature, value: Str, form: Form) {
 // A profile that can't be linked is still saved, so that it can be inspected and mended.
 fn change_profile(file: cli.File, change: Change) {
   saved = storage.change_profile(file, change)
-  for fault in screen.faults(saved) { tell("warning: {file.text()} can't be linked: {fault}") }
+  for message in link_blockers(file, saved) { tell("warning: {message}") }
+}
+
+fn link_screens(first: cli.File, second: cli.File, options: Linking) {
+  table = Table(read_link(first, second), Grid { steps: options.grid })
+  storage.save_table(options.out, table)
+  if not options.summary { report.list_clipped(table, line => Console.print(line)) }
+  Console.print(report.summary(table))
+}
+
+// If the link is blocked, this fails with every fault of both profiles.
+fn read_link(first: cli.File, second: cli.File) -> Link {
+  source = storage.read_profile(first)
+  target = storage.read_profile(second)
+  (Link { source: Screen.from_profile(source), target: Screen.from_profile(target) }) catch _ {
+    messages = link_blockers(first, source) + link_blockers(second, target)
+    fail Failure { cause: :refused, messages }
+  }
+}
+
+fn link_blockers(file: cli.File, contents: Profile) -> List<Text> {
+  screen.faults(contents).map(fault => "{file.text()} can't be linked: {fault}")
 }
 
 // Prints a line on standard error, with any control characters escaped.
@@ -79,6 +112,7 @@ fn run(command: Command) {
     :get(file, signature, form) => get(file, signature, form)
     :set(file, signature, words, form) => set(file, signature, words.join(" "), form)
     :remove(file, signature) => change_profile(file, :remove(signature))
+    :link(first, second, options) => link_screens(first, second, options)
   }
 }
 

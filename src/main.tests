@@ -138,10 +138,74 @@ test "a refused edit changes nothing" with scenarios {
   })
 }
 
+test "a screen linked to itself gets a table that changes nothing" with scenarios {
+  with_tool(() => {
+    expect run_command("link office office -o same.cube --grid 2")
+      == CommandResult { stdout: "Clipped to the second screen's range: 0 of 8 sampled colors.\n" }
+    expect read_file("same.cube") == """
+      # Made by monlink. Entries clipped: 0 of 8
+      LUT_3D_SIZE 2
+      0.000000 0.000000 0.000000
+      1.000000 0.000000 0.000000
+      0.000000 1.000000 0.000000
+      1.000000 1.000000 0.000000
+      0.000000 0.000000 1.000000
+      1.000000 0.000000 1.000000
+      0.000000 1.000000 1.000000
+      1.000000 1.000000 1.000000
+
+      """
+  })
+}
+
+test "the report lists and counts what the second screen can't show" with scenarios {
+  with_tool(() => {
+    lines = run_command("link office laptop -o out.cube").stdout.lines()
+    count = lines.count(line => line.starts_with("#"))
+    summary = "Clipped to the second screen's range: {count.with_commas()} of 4,913 sampled colors."
+    expect lines.last() == summary
+    expect lines.any(line => line.starts_with("#ff0000"))
+    expect not lines.any(line => line.starts_with("#808080"))
+    expect run_command("link office laptop -o out.cube --summary")
+      == CommandResult { stdout: "{summary}\n" }
+  })
+}
+
+test "a fault on either side blocks the link, and leaves the old table" with scenarios {
+  (value, fault) = each(
+    ("bcrv 0 0.5 0.49999999 1", "curve bcrv runs backward at sample 3 of 4"),
+    ("mtrx 0.1 0.2 0.3 0.4 0.5 0.6 0.7 0.8 0.9", "matrix mtrx can't be inverted"),
+  )
+  pair = each("laptop office", "office laptop")
+  with_tool(() => {
+    write_file("out.cube", "old")
+    expect run_command("set laptop {value}").exit_code == 0
+    expect run_command("link {pair} -o out.cube") == refused("laptop can't be linked: {fault}")
+    expect read_file("out.cube") == "old"
+  })
+}
+
+test "a table never replaces a profile" with scenarios {
+  with_tool(() => {
+    for out in ["laptop", "office"] {
+      before = read_file_bytes(out)
+      expect run_command("link laptop laptop -o {out}")
+        == refused("{out}: a table can't replace a profile")
+      expect read_file_bytes(out) == before
+    }
+  })
+}
+
+test "a grid has from 2 to 256 steps" with scenarios {
+  steps = each(1, 257)
+  with_tool(() => expect run_command("link laptop office -o out --grid {steps}").exit_code == 2)
+}
+
 table Writer | arguments: Str {
   build      | "build office.csv -o laptop"
   set        | "set laptop acme --hex c0ffee"
   remove     | "remove laptop name"
+  link       | "link office laptop -o out.cube --grid 2"
 }
 
 test "whatever fails, a file is the old one or the new one" (writer: Writer) with scenarios {

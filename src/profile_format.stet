@@ -29,6 +29,8 @@ pub FormatError is Shown {
   }
 }
 
+pub fn has_magic(bytes: [u8]) -> Bool { bytes.be32(0) == some(magic) }
+
 pub fn encode(profile: Profile) -> List<u8> {
   claim result == file_bytes(profile)
 

@@ -2,7 +2,9 @@
 import cli
 import io
 import ./changes { Change }
+import ./cube
 import ./failure { file_error, refusal }
+import ./link { Table }
 import ./measurements { Calibration }
 import ./profile { Profile }
 import ./profile_format
@@ -34,4 +36,23 @@ pub fn change_profile(file: cli.File, change: Change) -> Profile {
   }
 
   profile_format.decode(saved) catch _ { panic("what was encoded reads back") }
+}
+
+// Saves a table all at once or not at all, and never in a profile's place.
+pub fn save_table(file: cli.File, table: Table) {
+  {
+    if holds_profile(file.path()) {
+      fail refusal("{file.text()}: a table can't replace a profile")
+    }
+
+    io.save_or_print(file.path(), add => cube.write(table, add))
+  } catch io.Error(e) {
+    fail file_error(e)
+  }
+}
+
+fn holds_profile(path: Path) -> Bool {
+  // Reading a pipe or a terminal would wait.
+  if io.stat(path)?.kind != some(:file) { return false }
+  io.open(path).read_exact(0, 4) is some(start) and profile_format.has_magic(start)
 }
