@@ -26,6 +26,17 @@ red,green,blue,X,Y,Z
 0,0,255,19.82,7.93,104.39
 END
 expect_exit 0 "$PROGRAM" build wide.csv -o wide.mprf
+expect_exit 0 "$PROGRAM" inspect wide.mprf
+expect_text out 'shares bytes with rcrv'
+
+# Break one of the three curves that share a block, and then mend it from another.
+expect_exit 0 "$PROGRAM" set wide.mprf gcrv 0 0.6 0.4 1
+expect_exit 1 "$PROGRAM" link wide.mprf wide.mprf -o table.cube
+expect_text err 'curve gcrv runs backward'
+test ! -e table.cube
+expect_exit 0 "$PROGRAM" set wide.mprf gcrv "$("$PROGRAM" get wide.mprf rcrv)"
+expect_exit 0 "$PROGRAM" link wide.mprf wide.mprf -o table.cube
+expect_text out ': 0 of 4,913 sampled colors'
 
 expect_exit 2 "$PROGRAM" build missing.csv -o missing.mprf
 expect_text err 'no such file or folder'
