@@ -30,7 +30,10 @@ fn summary(kind: tags.Kind, bytes: [u8]) -> Text {
   value = values.show(kind, bytes) else return "malformed"
   numbers = value.words().list()
   match kind {
-    :curve => "{numbers.size} samples from {numbers[0]} to {numbers[numbers.size - 1]}"
+    :curve => {
+      [first, .., last] = numbers else panic("a curve that can be shown has two samples")
+      "{numbers.size} samples from {first} to {last}"
+    }
     :matrix => "XYZ {numbers.chunks(3).map(primary => primary.join(" ")).join(" / ")}"
     :text | :unknown => value
   }

@@ -14,6 +14,7 @@ pub type Table {
   // The positions of the entries that were clipped.
   pub readonly clipped: List<Size>,
 }
+  claim every index in @clipped { index < @entries.size }
 
 pub fn Table.new(take link: Link, grid: Grid) -> Table {
   claim result.link == old link and result.grid == grid

@@ -1,4 +1,6 @@
 // monlink: the command line, and what each command does.
+must only panic explicitly
+
 import cli
 import codec
 import system

@@ -77,8 +77,8 @@ pub fn Calibration.write_to(self, edit profile: Profile) {
   profile.set(tags.matrix, fixed.encode(@matrix.numbers()))
 }
 
-// One channel's readings, with the glow of the black screen taken off. The steps are in order, from
-// level 0 to the full level.
+// One channel's readings, with the glow of the black screen taken off. The steps are the measured
+// levels above black, in order.
 data Ramp { primary: Primary, steps: List<Step> }
 
 data Step { level: Level, light: i32 }
@@ -95,7 +95,7 @@ fn Ramp.new(patches: [Patch], channel: Channel) -> Ramp {
   if full.y <= black.y { fail MeasurementError.no_light(channel) }
 
   var steps = List<Step>()
-  for level in 0..=full_level {
+  for level in 1..=full_level {
     reading = mean_reading(patches, channel, level) else continue
     share = (reading.y - black.y) / (full.y - black.y)
     steps.push(Step { level, light: to_fixed(share, full_light, channel) })
@@ -118,28 +118,30 @@ fn mean_reading(patches: [Patch], channel: Channel, level: Level) -> Reading? {
 }
 
 fn to_fixed(value: F64, units_in_one: Int, channel: Channel) -> i32 {
-  units = (value * F64(units_in_one)).round().to_int(i32.min_value(), i32.max_value())
-  i32(units else fail MeasurementError.too_large(channel))
+  round_to_i32(value * F64(units_in_one)) else fail MeasurementError.too_large(channel)
 }
+
+fn round_to_i32(value: F64) -> i32? { i32.of(try value.round().to_int()) }
 
 // Returns a sample for each of the 256 levels.
 fn Ramp.samples(self) -> List<i32> {
-  var samples: List<i32> = [@steps[0].light]
-  for at in 1..@steps.size {
-    (from, to) = (@steps[at - 1], @steps[at])
+  var from = Step { level: 0, light: 0 }
+  var samples: List<i32> = [from.light]
+  for to in @steps {
     for level in from.level + 1..to.level { samples.push(light_between(from, to, level)) }
     samples.push(to.light)
+    from = to
   }
 
   samples
 }
 
-fn light_between(from: Step, to: Step, level: Int) -> i32 {
+fn light_between(from: Step, to: Step, level: Level) -> i32 {
   start = signed_power(F64(from.light), 1.0 / gamma)
   end = signed_power(F64(to.light), 1.0 / gamma)
   part = F64(level - from.level) / F64(to.level - from.level)
   light = signed_power(start + (end - start) * part, gamma)
-  i32(light.round().to_int() else panic("it lies between two whole numbers"))
+  round_to_i32(light) else panic("it lies between two samples")
 }
 
 // A reading that's darker than black has negative light.

@@ -82,6 +82,7 @@ pub spec fn file_bytes(profile: Profile) -> List<u8> {
 }
 
 fn put_directory(edit out: List<u8>, tags: [Tag]) {
+  require tags.size <= u32.max_value()
   claim out == old out + directory_bytes(tags)
 
   out.put_be32(u32(tags.size))

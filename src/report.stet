@@ -21,6 +21,8 @@ pub fn summary(table: Table) -> Text {
 }
 
 fn clipped_line(table: Table, index: Size) -> Text {
+  require index < table.entries.size
+
   signal = table.grid.signal(index)
   needs = table.link.needs(signal)
   reasons = Channel.all.filter_map(channel => {
