@@ -134,6 +134,7 @@ fn Curve.count_darker(self, light: Int) -> Int {
 }
 
 pub proof fn light_stays_in_range(curve: Curve) {
+  claim curve.darkest() == curve.light(0) and curve.brightest() == curve.light(full_drive)
   claim every drive: Drive { curve.darkest() <= curve.light(drive) <= curve.brightest() } by {
     prove curve.light(drive) == curve.light_at(drive)
   }

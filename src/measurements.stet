@@ -66,6 +66,10 @@ pub fn calibrate(csv_text: Str) -> Calibration {
 
 // Replaces a profile's curves and matrix.
 pub fn Calibration.write_to(self, edit profile: Profile) {
+  claim if succeeds {
+    profile.get(tags.matrix) == some(fixed.encode(@matrix.numbers())[..])
+  }
+
   claim every other: Signature {
     tags.is_measured(other) or profile.get(other) == (old profile).get(other)
   }

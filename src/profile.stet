@@ -78,6 +78,11 @@ pub fn Profile.block(self, span: Span) -> [u8] {
 
 // Returns a tag's bytes.
 pub fn Profile.get(self, signature: Signature) -> [u8]? {
+  claim (result is none) == every tag in @tags { tag.signature != signature }
+  claim every tag in @tags {
+    if tag.signature == signature { result == some(@data[tag.span.offset..][..tag.span.size]) }
+  }
+
   @block(@tags[try @position(signature)].span)
 }
 
