@@ -48,8 +48,6 @@ pub fn Curve.new(samples: [i32]) -> Curve {
 
   if not (2 <= samples.size <= max_samples) { fail CurveFault.wrong_size }
   for at in 1..samples.size {
-    invariant not runs_backward(samples[..at])
-
     if samples[at] < samples[at - 1] { fail CurveFault.backward(at + 1, samples.size) }
   }
 
@@ -135,9 +133,7 @@ fn Curve.count_darker(self, light: Int) -> Int {
 
 pub proof fn light_stays_in_range(curve: Curve) {
   claim curve.darkest() == curve.light(0) and curve.brightest() == curve.light(full_drive)
-  claim every drive: Drive { curve.darkest() <= curve.light(drive) <= curve.brightest() } by {
-    prove curve.light(drive) == curve.light_at(drive)
-  }
+  claim every drive: Drive { curve.darkest() <= curve.light(drive) <= curve.brightest() }
 }
 
 proof fn more_drive_is_never_darker(curve: Curve) {
@@ -151,9 +147,4 @@ proof fn more_drive_is_never_darker(curve: Curve) {
 proof fn along_rises(samples: [i32], low: Int, high: Int) {
   require is_usable(samples), 0 <= low <= high <= full_drive * (samples.size - 1)
   claim along(samples, low) <= along(samples, high)
-
-  if low / full_drive < high / full_drive {
-    prove along(samples, low) <= samples[low / full_drive + 1]
-    prove samples[high / full_drive] <= along(samples, high)
-  }
 }

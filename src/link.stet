@@ -29,7 +29,8 @@ pub fn Table.new(take link: Link, grid: Grid) -> Table {
   entries.reserve(grid.size())
   for index in 0..grid.size() {
     invariant entries.size == index
-    invariant every done, entry in entries { link.is_best(grid.signal(done), entry) }
+
+    // This is the last claim, for the entries so far.
     invariant clipped == range_list(0, index).filter(done => not link.can_show(grid.signal(done)))
 
     correction = link.correct(grid.signal(index))

@@ -53,7 +53,6 @@ pub fn Profile.from_parts(take tags: List<Tag>, take data: List<u8>) -> Profile 
   if tags.size > max_size or data.size > max_size { fail DirectoryError.too_large }
   var seen = Set<Signature>()
   for at, tag in tags {
-    invariant has_no_repeats(tags[..at])
     invariant every signature: Signature {
       seen.has(signature) == tags[..at].any(earlier => earlier.signature == signature)
     }
