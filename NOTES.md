@@ -16,3 +16,19 @@
 4. Every table entry that was clipped to the screen's range is counted in the report.
 5. A sampled color that the report doesn't list looks the same on both screens.
 6. A command that's refused or interrupted never costs me a profile.
+
+## Other rules
+- `build` over an existing profile replaces its curves and matrix, and its name if one is given. It
+  refuses any other file that isn't empty.
+- Repeated readings are averaged. Patches that light several channels are ignored, with a note.
+- A built curve follows luminance (Y), and has 256 samples, so sample 1 is level 0. Between readings
+  it follows a gamma of 2.2. Readings are never smoothed.
+- `build` refuses a channel that's no brighter at 255 than black is.
+- A profile that can't be linked is still saved, with a warning, so that it can be mended.
+- A flat stretch in a curve isn't backward. There a link changes the signal as little as it can.
+- Each channel is clipped by itself. Any clipping counts, however slight, and an entry counts once.
+- The report rounds colors to 8 bits, though the table has 16.
+- `set` refuses a number that doesn't fit exactly, and bytes of the wrong form for a known tag.
+- A tag that's set to the same bytes as another shares its block. An edit keeps the order of the
+  tags, and any bytes that no tag pointed at, but offsets may move.
+- A file that lists a tag twice, is cut short, has extra bytes or has another version is refused.
