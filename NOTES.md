@@ -8,13 +8,17 @@
 - Does a fault in the first profile block a link, though only the second is inverted? Taken as yes.
 - Is a nearly singular matrix one that "can't be inverted"? Taken as no: only a determinant of
   exactly 0 blocks. Such a screen links, and the report lists all that it can't show.
+- How near do two colors have to be, to "agree"? Taken as rule 5 says, which is meant to be finer
+  than the eye can tell. A color that's in range and misses that, as where a curve jumps, is one the
+  second screen can't show. It's listed and counted apart from the clipped ones, and doesn't block.
 
 ## What must always hold
 1. Editing one tag never changes another, even one that shared its bytes.
 2. Tags from tools that this one doesn't know are kept exactly.
 3. A curve that runs backward, or a matrix that can't be inverted, blocks linking.
 4. Every table entry that was clipped to the screen's range is counted in the report.
-5. A sampled color that the report doesn't list looks the same on both screens.
+5. A sampled color that the report doesn't list looks the same on both screens: by their profiles,
+   each of X, Y and Z on the second is within 0.1% of the first's, or within 0.01 cd/m².
 6. A command that's refused or interrupted never costs me a profile.
 
 ## Other rules

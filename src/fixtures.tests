@@ -6,6 +6,11 @@ import ./tags { Channel }
 
 pub const straight: List<i32> = [0, 100_000_000]
 
+// A curve that goes from no light to full light in one step of the drive.
+pub fn cliff() -> List<i32> {
+  List.filled_by(65_536, at => if at < 32_768 { 0 } else { 100_000_000 })
+}
+
 // A matrix in which each channel has an axis to itself, so that answers can be worked by hand.
 pub fn diagonal(red: i32, green: i32, blue: i32) -> Matrix {
   Matrix { red: [red, 0, 0], green: [0, green, 0], blue: [0, 0, blue] }

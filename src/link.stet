@@ -1,6 +1,7 @@
 // Links two screens: finds the signals that make the target show what the source shows.
 import ./curve { Curve, Drive, Light, light_stays_in_range }
 import ./grid { Grid }
+import ./likeness { looks_same }
 import ./matrix { Amount, unmixing_undoes_mixing }
 import ./screen { Screen, Signal }
 
@@ -13,8 +14,12 @@ pub type Table {
   pub readonly entries: List<Signal>,
   // The positions of the entries that were clipped.
   pub readonly clipped: List<Size>,
+  // The positions of those that are in range and still don't match, since a curve of the target
+  // jumps over the light that they need.
+  pub readonly missed: List<Size>,
 }
   claim every index in @clipped { index < @entries.size }
+  claim every index in @missed { index < @entries.size }
 
 pub fn Table.new(take link: Link, grid: Grid) -> Table {
   claim result.link == old link and result.grid == grid
@@ -25,20 +30,36 @@ pub fn Table.new(take link: Link, grid: Grid) -> Table {
   claim result.clipped
     == range_list(0, grid.size()).filter(index => not (old link).can_show(grid.signal(index)))
 
-  var entries = List<Signal>(), clipped = List<Size>()
+  // A color that's on neither list looks the same on both screens.
+  claim every index, entry in result.entries {
+    result.clipped.has(index)
+      or result.missed.has(index)
+      or (old link).agrees(grid.signal(index), entry)
+  }
+
+  // Each color that's in range and looks different is listed once, and no other is.
+  claim result.missed
+    == range_list(0, grid.size()).filter(index => (old link).misses(grid, result.entries, index))
+
+  var entries = List<Signal>(), clipped = List<Size>(), missed = List<Size>()
   entries.reserve(grid.size())
   for index in 0..grid.size() {
     invariant entries.size == index
 
-    // This is the last claim, for the entries so far.
+    // These are the claims about the two lists, for the entries so far.
     invariant clipped == range_list(0, index).filter(done => not link.can_show(grid.signal(done)))
+    invariant missed == range_list(0, index).filter(done => link.misses(grid, entries, done))
 
     correction = link.correct(grid.signal(index))
     entries.push(correction.signal)
-    if correction.is_clipped { clipped.push(index) }
+    match correction.outcome {
+      :matched => {}
+      :clipped => clipped.push(index)
+      :missed => missed.push(index)
+    }
   }
 
-  Table { link, grid, entries, clipped }
+  Table { link, grid, entries, clipped, missed }
 }
 
 // Returns the light that each of the target's channels needs, to match the source's color.
@@ -57,22 +78,27 @@ pub fn fit(amount: Amount, curve: Curve) -> Fit {
   :within
 }
 
-data Correction { signal: Signal, is_clipped: Bool }
+data Correction { signal: Signal, outcome: Outcome }
+
+type Outcome = matched | clipped | missed
 
 fn Link.correct(self, signal: Signal) -> Correction {
-  claim result.is_clipped == not @can_show(signal)
+  claim (result.outcome is :clipped) == not @can_show(signal)
+  claim (result.outcome is :matched) == (@can_show(signal) and @agrees(signal, result.signal))
   claim @is_best(signal, result.signal)
 
   needs = @needs(signal)
   curves = @target.curves
-  Correction {
-    signal: [
-      best_drive(curves[0], needs[0], signal[0]),
-      best_drive(curves[1], needs[1], signal[1]),
-      best_drive(curves[2], needs[2], signal[2]),
-    ],
-    is_clipped: [0, 1, 2].any(channel => fit(needs[channel], curves[channel]) is not :within),
-  }
+  corrected = [
+    best_drive(curves[0], needs[0], signal[0]),
+    best_drive(curves[1], needs[1], signal[1]),
+    best_drive(curves[2], needs[2], signal[2]),
+  ]
+  is_clipped = [0, 1, 2].any(channel => fit(needs[channel], curves[channel]) is not :within)
+  if is_clipped { return Correction { signal: corrected, outcome: :clipped } }
+
+  is_match = likeness.is_match(@source.color_of(signal), @target.color_of(corrected))
+  Correction { signal: corrected, outcome: if is_match { :matched } else { :missed } }
 }
 
 fn best_drive(curve: Curve, amount: Amount, uncorrected: Drive) -> Drive {
@@ -103,6 +129,19 @@ spec fn Link.can_show(self, signal: Signal) -> Bool {
 
 spec fn is_in_range(amount: Amount, curve: Curve) -> Bool {
   curve.darkest() * amount.denominator <= amount.numerator <= curve.brightest() * amount.denominator
+}
+
+// The target, when it's sent the corrected signal, looks the same as the source.
+spec fn Link.agrees(self, signal: Signal, corrected: Signal) -> Bool {
+  opaque
+  looks_same(@source.color_of(signal), @target.color_of(corrected))
+}
+
+// The color at this position is in range, but its entry doesn't make the screens agree.
+spec fn Link.misses(self, grid: Grid, entries: [Signal], index: Size) -> Bool {
+  entries.get(index) is some(entry)
+    and @can_show(grid.signal(index))
+    and not @agrees(grid.signal(index), entry)
 }
 
 // In each channel, no other drive comes nearer to the light that's needed.

@@ -1,4 +1,4 @@
-import ./fixtures { diagonal, profile_of, straight }
+import ./fixtures { cliff, diagonal, profile_of, straight }
 import ./matrix { Matrix }
 
 fn screen_of(matrix: Matrix, samples: [i32] = straight) -> Screen {
@@ -41,6 +41,21 @@ test "the range ends where the target's curves do" {
   expect table.clipped.size == 26 and not table.clipped.has(13)
 }
 
+test "a color that the target's curve jumps over is listed, though it's in range" {
+  matrix = diagonal(10_000_000, 10_000_000, 10_000_000)
+  table = table_of(screen_of(matrix), screen_of(matrix, cliff()), 3)
+  expect table.clipped.is_empty()
+  expect table.missed.size == 19
+  expect table.missed.all(index => table.grid.signal(index).has(32_768))
+}
+
+test "so is one that a far brighter target can't be turned down to" {
+  dim = screen_of(diagonal(10_000, 10_000, 10_000))
+  table = table_of(dim, screen_of(diagonal(2_000_000_000, 10_000, 10_000)), 2)
+  expect table.clipped.is_empty()
+  expect table.missed == [1, 3, 5, 7]
+}
+
 test "a screen that's linked to itself needs no correction" (
   matrix: Matrix,
   lights: List<Light>,
@@ -49,7 +64,7 @@ test "a screen that's linked to itself needs no correction" (
   if not matrix.is_invertible() { return }
   screen = screen_of(matrix, (lights + [ends[0], ends[1]]).sorted().map(light => i32(light)))
   table = table_of(screen, screen, 4)
-  expect table.clipped.is_empty()
+  expect table.clipped.is_empty() and table.missed.is_empty()
   for index, entry in table.entries { expect entry == table.grid.signal(index) }
 }
 

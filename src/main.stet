@@ -40,7 +40,7 @@ data Form {
 data Linking {
   out: cli.File,     // the correction table, as a .cube file
   grid: Steps = 17,  // how many steps to sample in each channel
-  summary: Bool,     // count the clipped colors, but don't list them
+  summary: Bool,     // count the colors that can't be shown, but don't list them
 }
 
 Command is cli.Cli
@@ -86,8 +86,13 @@ fn change_profile(file: cli.File, change: Change) {
 fn link_screens(first: cli.File, second: cli.File, options: Linking) {
   table = Table(read_link(first, second), Grid { steps: options.grid })
   storage.save_table(options.out, table)
-  if not options.summary { report.list_clipped(table, line => Console.print(line)) }
+  if not options.summary {
+    report.list_clipped(table, line => Console.print(line))
+    report.list_missed(table, line => Console.print(line))
+  }
+
   Console.print(report.summary(table))
+  if not table.missed.is_empty() { Console.print(report.missed_summary(table)) }
 }
 
 // If the link is blocked, this fails with every fault of both profiles.

@@ -3,6 +3,7 @@ import server/scenarios {
   CommandResult, check_all_or_nothing, check_concurrent, read_file, read_file_bytes, run_command,
   write_file,
 }
+import ./fixtures { cliff, diagonal, profile_of }
 import ./profile { Profile, Span, Tag }
 import ./profile_format
 import ./signature { Signature }
@@ -168,6 +169,25 @@ test "the report lists and counts what the second screen can't show" with scenar
     expect not lines.any(line => line.starts_with("#808080"))
     expect run_command("link office laptop -o out.cube --summary")
       == CommandResult { stdout: "{summary}\n" }
+  })
+}
+
+test "the report lists and counts the colors that a curve jumps over" with scenarios {
+  with_tool(() => {
+    matrix = diagonal(10_000_000, 10_000_000, 10_000_000)
+    write_file("smooth", profile_format.encode(profile_of(matrix) catch e { panic("{e}") }))
+    write_file("cliff", profile_format.encode(profile_of(matrix, cliff()) catch e { panic("{e}") }))
+    summary = """
+      Clipped to the second screen's range: 0 of 27 sampled colors.
+      In range, but between the second screen's steps: 19 of 27 sampled colors.
+
+      """
+    expect run_command("link smooth cliff -o out.cube --grid 3 --summary")
+      == CommandResult { stdout: summary }
+
+    report = run_command("link smooth cliff -o out.cube --grid 3").stdout
+    expect report.lines().count(line => line.starts_with("#")) == 19
+    expect report.contains("#800000  #800000  X 50.00 high\n") and report.ends_with(summary)
   })
 }
 

@@ -1,6 +1,7 @@
 // Says which of a table's colors the second screen can't show.
 import codec
 import ./curve { Curve, full_light }
+import ./likeness { candela }
 import ./link { Table, fit }
 import ./matrix { Amount }
 import ./screen { Signal }
@@ -14,10 +15,24 @@ pub fn list_clipped(table: Table, print: fn(Str)) {
   print("")
 }
 
+// Passes `print` a line for each entry that's in range but doesn't match, under a heading.
+pub fn list_missed(table: Table, print: fn(Str)) {
+  if table.missed.is_empty() { return }
+  print("color    sent as  in range, but the nearest step is off by this many cd/m²")
+  for index in table.missed { print(missed_line(table, index)) }
+  print("")
+}
+
 pub fn summary(table: Table) -> Text {
   clipped = table.clipped.size.with_commas()
   sampled = table.entries.size.with_commas()
   "Clipped to the second screen's range: {clipped} of {sampled} sampled colors."
+}
+
+pub fn missed_summary(table: Table) -> Text {
+  missed = table.missed.size.with_commas()
+  sampled = table.entries.size.with_commas()
+  "In range, but between the second screen's steps: {missed} of {sampled} sampled colors."
 }
 
 fn clipped_line(table: Table, index: Size) -> Text {
@@ -45,6 +60,22 @@ fn excess(amount: Amount, curve: Curve) -> Text? {
 fn percent(light: F64) -> Text {
   share = 100.0 * light / F64(full_light)
   if share < 0.01 { "<0.01%" } else { "{share.to_fixed(2)}%" }
+}
+
+fn missed_line(table: Table, index: Size) -> Text {
+  require index < table.entries.size
+
+  signal = table.grid.signal(index)
+  wanted = table.link.source.color_of(signal)
+  shown = table.link.target.color_of(table.entries[index])
+  var reasons = List<Text>()
+  for axis, name in ["X", "Y", "Z"] {
+    if likeness.is_near(wanted[axis], shown[axis]) { continue }
+    error = F64(shown[axis] - wanted[axis]) / F64(candela)
+    reasons.push("{name} {error.abs().to_fixed(2)} {if error < 0.0 { "low" } else { "high" }}")
+  }
+
+  "{hex_color(signal)}  {hex_color(table.entries[index])}  {reasons.join(", ")}"
 }
 
 fn hex_color(signal: Signal) -> Text {

@@ -1,4 +1,4 @@
-import ./fixtures { diagonal, profile_of }
+import ./fixtures { cliff, diagonal, profile_of }
 import ./grid { Grid }
 import ./link { Link }
 import ./matrix { Matrix }
@@ -43,4 +43,20 @@ test "every clipped entry has a line of its own, with a reason" (from: Matrix, t
   expect lines.size == Set.of(lines.map(line => copy line[..7])).size == table.clipped.size
   expect lines.all(line => line.ends_with("over") or line.ends_with("under"))
   expect summary(table).contains(": {lines.size} of 27 ")
+}
+
+test "a color between steps says which of X, Y and Z are off, and how far" {
+  source = Screen.from_profile(profile_of(diagonal(2_500_000, 8_000_000, 10_000_000)))
+  target = Screen.from_profile(profile_of(diagonal(10_000_000, 10_000_000, 5_000_000), cliff()))
+  table = Table(Link { source, target }, Grid { steps: 2 })
+  var lines = List<Text>()
+  list_missed(table, line => lines.push(line))
+  expect lines == [
+    "color    sent as  in range, but the nearest step is off by this many cd/m²",
+    "#ff0000  #7f0000  X 25.00 low",
+    "#00ff00  #00ff00  Y 20.00 high",
+    "#ffff00  #7fff00  X 25.00 low, Y 20.00 high",
+    "",
+  ]
+  expect table.clipped == [4, 5, 6, 7]
 }
