@@ -169,6 +169,41 @@ pub proof fn a_matching_color_is_never_clipped(link: Link, signal: Signal, match
   }
 }
 
+// Nor is such a color missed, since its entry shows exactly that color.
+pub proof fn a_matching_color_is_never_missed(
+  link: Link,
+  signal: Signal,
+  matching: Signal,
+  entry: Signal,
+) {
+  require link.target.color_of(matching) == link.source.color_of(signal)
+  require link.is_best(signal, entry)
+  claim link.target.color_of(entry) == link.source.color_of(signal)
+  claim link.agrees(signal, entry)
+
+  lights = link.target.lights(matching)
+  unmixing_undoes_mixing(link.target.matrix, lights)
+  needs = link.needs(signal)
+  prove every channel in 0..3 {
+    link.target.curves[channel].light(entry[channel]) == lights[channel]
+  } by {
+    whole_amount_is_met(
+      needs[channel],
+      link.target.curves[channel],
+      matching[channel],
+      entry[channel],
+    )
+  }
+}
+
+proof fn whole_amount_is_met(amount: Amount, curve: Curve, exact: Drive, nearest: Drive) {
+  require amount.numerator == curve.light(exact) * amount.denominator
+  require curve.is_nearest(nearest, rounded(amount))
+  claim curve.light(nearest) == curve.light(exact)
+
+  prove rounded(amount) == curve.light(exact)
+}
+
 proof fn whole_amount_is_in_range(amount: Amount, curve: Curve, light: Light) {
   require amount.numerator == light * amount.denominator
   require curve.darkest() <= light <= curve.brightest()

@@ -88,3 +88,21 @@ test "both screens show the same color for an entry that isn't listed" (from: Ma
     }
   }
 }
+
+// A screen with sRGB's primaries and a gamma of 2.2, whose white has this many cd/m².
+fn ordinary_screen(white: i32) -> Screen {
+  matrix = Matrix {
+    red: [41_240 * white, 21_260 * white, 1930 * white],
+    green: [35_760 * white, 71_520 * white, 11_920 * white],
+    blue: [18_050 * white, 7220 * white, 95_050 * white],
+  }
+
+  screen_of(matrix, List.filled_by(256, level => {
+    i32(((F64(level) / 255.0).pow(2.2) * 1e8).round().to_int_clamped(0, 100_000_000))
+  }))
+}
+
+test "ordinary screens miss no color, however far apart their brightness is" {
+  table = table_of(ordinary_screen(each(1, 10, 100)), ordinary_screen(each(100, 1000, 10_000)), 9)
+  expect table.clipped.is_empty() and table.missed.is_empty()
+}
