@@ -7,7 +7,12 @@ pub type Steps = Int where 2 <= it <= 256
 
 pub data Grid { steps: Steps }
 
-pub fn Grid.size(self) -> Int { @steps * @steps * @steps }
+pub fn Grid.size(self) -> Int {
+  // Nothing comes after white.
+  claim result == @position(@steps - 1, @steps - 1, @steps - 1) + 1
+
+  @steps * @steps * @steps
+}
 
 // Red changes fastest, and blue slowest.
 pub fn Grid.signal(self, index: Size) -> Signal {
@@ -15,8 +20,44 @@ pub fn Grid.signal(self, index: Size) -> Signal {
 }
 
 fn Grid.drive(self, position: Size) -> Drive {
+  claim @is_step(result, position % @steps)
+
   last = @steps - 1
   Drive((position % @steps * full_drive + last / 2) / last)
+}
+
+// Where a .cube file has the entry for these steps of red, green and blue.
+spec fn Grid.position(self, red: Int, green: Int, blue: Int) -> Int {
+  red + @steps * (green + @steps * blue)
+}
+
+// The drive is the nearest one to this step's even share of the full drive.
+spec fn Grid.is_step(self, drive: Int, step: Int) -> Bool {
+  last = @steps - 1
+  -last <= 2 * (drive * last - step * 65_535) <= last
+}
+
+// Each mix of steps is sampled, at the place where a .cube file has it.
+pub proof fn no_color_is_skipped(grid: Grid, red: Size, green: Size, blue: Size) {
+  require red < grid.steps, green < grid.steps, blue < grid.steps
+  claim grid.position(red, green, blue) < grid.size()
+  claim every channel, drive in grid.signal(grid.position(red, green, blue)) {
+    grid.is_step(drive, [red, green, blue][channel])
+  }
+
+  splits(red, green + grid.steps * blue, grid.steps)
+  splits(green, blue, grid.steps)
+  splits(blue, 0, grid.steps)
+}
+
+pub proof fn no_color_is_repeated(grid: Grid, earlier: Size, later: Size) {
+  require earlier < later < grid.size()
+  claim grid.signal(earlier) != grid.signal(later)
+}
+
+proof fn splits(low: Int, high: Int, steps: Steps) {
+  require 0 <= low < steps, high >= 0
+  claim (low + steps * high) % steps == low and (low + steps * high) / steps == high
 }
 
 test "a grid runs from black to white, with red changing fastest" {
