@@ -20,26 +20,22 @@ pub type Table {
 }
   claim every index in @clipped { index < @entries.size }
   claim every index in @missed { index < @entries.size }
+  claim @entries.size == @grid.size()
+  claim every index, entry in @entries { @link.is_best(@grid.signal(index), entry) }
+
+  // Each color that's out of the target's range is listed once, and no other is.
+  claim @clipped == @link.out_of_range(@grid)
+
+  // Each color that's in range and looks different is listed once, and no other is.
+  claim @missed == @link.between_steps(@grid, @entries)
+
+  // A color that's on neither list looks the same on both screens.
+  claim every index, entry in @entries {
+    @clipped.has(index) or @missed.has(index) or @link.agrees(@grid.signal(index), entry)
+  }
 
 pub fn Table.new(take link: Link, grid: Grid) -> Table {
   claim result.link == old link and result.grid == grid
-  claim result.entries.size == grid.size()
-  claim every index, entry in result.entries { (old link).is_best(grid.signal(index), entry) }
-
-  // Each color that's out of the target's range is listed once, and no other is.
-  claim result.clipped
-    == range_list(0, grid.size()).filter(index => not (old link).can_show(grid.signal(index)))
-
-  // A color that's on neither list looks the same on both screens.
-  claim every index, entry in result.entries {
-    result.clipped.has(index)
-      or result.missed.has(index)
-      or (old link).agrees(grid.signal(index), entry)
-  }
-
-  // Each color that's in range and looks different is listed once, and no other is.
-  claim result.missed
-    == range_list(0, grid.size()).filter(index => (old link).misses(grid, result.entries, index))
 
   var entries = List<Signal>(), clipped = List<Size>(), missed = List<Size>()
   entries.reserve(grid.size())
@@ -119,6 +115,16 @@ fn clip(amount: Amount, curve: Curve) -> Light {
   }
 }
 
+// The positions of the sampled colors that are outside the target's range.
+pub spec fn Link.out_of_range(self, grid: Grid) -> List<Int> {
+  range_list(0, grid.size()).filter(index => not @can_show(grid.signal(index)))
+}
+
+// The positions of those that are inside it, and that these entries still show differently.
+pub spec fn Link.between_steps(self, grid: Grid, entries: [Signal]) -> List<Int> {
+  range_list(0, grid.size()).filter(index => @misses(grid, entries, index))
+}
+
 // Each channel of the target can give the light that's needed of it.
 spec fn Link.can_show(self, signal: Signal) -> Bool {
   opaque
@@ -152,8 +158,10 @@ spec fn Link.is_best(self, signal: Signal, corrected: Signal) -> Bool {
   }
 }
 
+// The nearest whole number, with halves going up.
 spec fn rounded(amount: Amount) -> Int {
-  (2 * amount.numerator + amount.denominator).floor_div(2 * amount.denominator)
+  (top, bottom) = (2 * amount.numerator + amount.denominator, 2 * amount.denominator)
+  if top % bottom < 0 { top / bottom - 1 } else { top / bottom }
 }
 
 // There are no false alarms: if any signal makes the target show a color, that color isn't listed.

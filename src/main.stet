@@ -3,6 +3,7 @@ must only panic explicitly
 
 import cli
 import codec
+import io
 import system
 import ./changes { Change, NoSuchTag }
 import ./failure { Failure, refusal }
@@ -86,7 +87,23 @@ fn change_profile(file: cli.File, change: Change) {
 fn link_screens(first: cli.File, second: cli.File, options: Linking) {
   table = Table(read_link(first, second), Grid { steps: options.grid })
   storage.save_table(options.out, table)
-  if not options.summary {
+  print_report(table, options.summary)
+}
+
+fn print_report(table: Table, is_summary: Bool) {
+  claim io.printed() is some(out) and out.ends_with(report.counts(table))
+  claim if is_summary { io.printed() == report.counts(table) }
+
+  // A full report has a line for each entry on either list.
+  claim every index in table.clipped {
+    is_summary or any Console.print(line) returned _ { line == report.clipped_line(table, index) }
+  }
+
+  claim every index in table.missed {
+    is_summary or any Console.print(line) returned _ { line == report.missed_line(table, index) }
+  }
+
+  if not is_summary {
     report.list_clipped(table, line => Console.print(line))
     report.list_missed(table, line => Console.print(line))
   }

@@ -24,18 +24,45 @@ pub fn list_missed(table: Table, print: fn(Str)) {
 }
 
 pub fn summary(table: Table) -> Text {
+  claim result == clipped_count_line(table)
+
   clipped = table.clipped.size.with_commas()
   sampled = table.entries.size.with_commas()
   "Clipped to the second screen's range: {clipped} of {sampled} sampled colors."
 }
 
 pub fn missed_summary(table: Table) -> Text {
+  claim result == missed_count_line(table)
+
   missed = table.missed.size.with_commas()
   sampled = table.entries.size.with_commas()
   "In range, but between the second screen's steps: {missed} of {sampled} sampled colors."
 }
 
-fn clipped_line(table: Table, index: Size) -> Text {
+// These two lines take their numbers from the screens and the grid, and not from the table's lists.
+spec fn clipped_count_line(table: Table) -> [u8] {
+  "Clipped to the second screen's range: ".bytes
+    + decimal_with_commas(table.link.out_of_range(table.grid).size)
+    + of_all_colors(table)
+}
+
+spec fn missed_count_line(table: Table) -> [u8] {
+  "In range, but between the second screen's steps: ".bytes
+    + decimal_with_commas(table.link.between_steps(table.grid, table.entries).size)
+    + of_all_colors(table)
+}
+
+spec fn of_all_colors(table: Table) -> [u8] {
+  " of ".bytes + decimal_with_commas(table.grid.size()) + " sampled colors.".bytes
+}
+
+// What every report ends with.
+pub spec fn counts(table: Table) -> [u8] {
+  first = clipped_count_line(table) + ['\n']
+  if table.missed.is_empty() { first } else { first + missed_count_line(table) + ['\n'] }
+}
+
+pub fn clipped_line(table: Table, index: Size) -> Text {
   require index < table.entries.size
 
   signal = table.grid.signal(index)
@@ -62,7 +89,7 @@ fn percent(light: F64) -> Text {
   if share < 0.01 { "<0.01%" } else { "{share.to_fixed(2)}%" }
 }
 
-fn missed_line(table: Table, index: Size) -> Text {
+pub fn missed_line(table: Table, index: Size) -> Text {
   require index < table.entries.size
 
   signal = table.grid.signal(index)
