@@ -165,6 +165,8 @@ test "the report lists and counts what the second screen can't show" with scenar
     count = lines.count(line => line.starts_with("#"))
     summary = "Clipped to the second screen's range: {count.with_commas()} of 4,913 sampled colors."
     expect lines.last() == summary
+    expect (read_file("out.cube") else "").lines().first()
+      == "# Made by monlink. Entries clipped: {count} of 4913"
     expect lines.any(line => line.starts_with("#ff0000"))
     expect not lines.any(line => line.starts_with("#808080"))
     expect run_command("link office laptop -o out.cube --summary")

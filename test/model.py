@@ -47,7 +47,9 @@ build("wide", WIDE)
 build("narrow", NARROW)
 report = run("link", "wide", "narrow", "-o", "out.cube", "--grid", str(STEPS)).splitlines()
 with open("out.cube") as cube:
-    entries = [[float(word) for word in line.split()] for line in cube if line[0].isdigit()]
+    comment, size, *rows = cube.read().splitlines()
+entries = [[float(word) for word in row.split()] for row in rows]
+assert size == f"LUT_3D_SIZE {STEPS}"
 assert len(entries) == STEPS**3
 
 clipped = []
@@ -64,3 +66,4 @@ for (blue, green, red), entry in zip(itertools.product(levels, repeat=3), entrie
 assert 0 < len(clipped) < len(entries)
 assert [line[:7] for line in report if line.startswith("#")] == clipped
 assert f": {len(clipped):,} of {len(entries):,} " in report[-1]
+assert comment == f"# Made by monlink. Entries clipped: {len(clipped)} of {len(entries)}"
