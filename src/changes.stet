@@ -35,6 +35,19 @@ pub fn Change.apply(self, file: [u8]) -> List<u8> {
 
   claim if succeeds and self is :remove(signature) { decode(result).get(signature) is none }
 
+  claim if succeeds and self is :calibrate(calibration, _) {
+    calibration.is_saved_in(decode(result))
+  }
+
+  claim if succeeds and self is :calibrate(_, some(name)) {
+    decode(result).get(tags.name) == some(name.bytes)
+  }
+
+  // A new profile has no tag but those.
+  claim if succeeds and file.is_empty() {
+    every other: Signature { @names(other) or decode(result).get(other) is none }
+  }
+
   var edited = if file.is_empty() and @may_create() { Profile() } else { decode(file) }
   match self {
     :calibrate(calibration, name) => {

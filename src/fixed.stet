@@ -1,6 +1,9 @@
 // Fixed-point numbers as a tag holds them: signed, big-endian and 32 bits each.
 
 pub fn encode(numbers: [i32]) -> List<u8> {
+  claim result.size == 4 * numbers.size
+  claim numbers_in(result) is some(read_back) and read_back == numbers
+
   var bytes = List<u8>()
   for number in numbers { bytes.put_be32(u32.wrap(number)) }
   bytes

@@ -5,6 +5,7 @@ import ./curve { full_light }
 import ./fixed
 import ./matrix { Matrix, Primary, units_per_candela }
 import ./profile { Profile }
+import ./screen { is_linkable, stored_matrix, stored_numbers }
 import ./tags { Channel }
 import ./signature { Signature }
 
@@ -66,6 +67,7 @@ pub fn calibrate(csv_text: Str) -> Calibration {
 
 // Replaces a profile's curves and matrix.
 pub fn Calibration.write_to(self, edit profile: Profile) {
+  claim if succeeds { @is_saved_in(profile) }
   claim if succeeds {
     profile.get(tags.matrix) == some(fixed.encode(@matrix.numbers())[..])
   }
@@ -79,6 +81,13 @@ pub fn Calibration.write_to(self, edit profile: Profile) {
   }
 
   profile.set(tags.matrix, fixed.encode(@matrix.numbers()))
+}
+
+// Whoever reads the profile gets this matrix, and each channel's own curve.
+pub spec fn Calibration.is_saved_in(self, profile: Profile) -> Bool {
+  stored_matrix(profile) == some(@matrix) and every channel: Channel {
+    stored_numbers(profile, tags.curve(channel)) == some(@curves[Int(channel)])
+  }
 }
 
 // One channel's readings, with the glow of the black screen taken off. The steps are the measured

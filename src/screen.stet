@@ -82,11 +82,11 @@ spec fn has_usable_matrix(profile: Profile) -> Bool {
   stored_matrix(profile) is some(stored) and not stored.is_singular()
 }
 
-spec fn stored_matrix(profile: Profile) -> Matrix? {
+pub spec fn stored_matrix(profile: Profile) -> Matrix? {
   Matrix.from_numbers(try stored_numbers(profile, tags.matrix))
 }
 
-spec fn stored_numbers(profile: Profile, signature: Signature) -> List<i32>? {
+pub spec fn stored_numbers(profile: Profile, signature: Signature) -> List<i32>? {
   fixed.numbers_in(try profile.get(signature))
 }
 
