@@ -5,7 +5,7 @@ import ./curve { full_light }
 import ./fixed
 import ./matrix { Matrix, Primary, units_per_candela }
 import ./profile { Profile }
-import ./screen { is_linkable, stored_matrix, stored_numbers }
+import ./screen { stored_matrix, stored_numbers }
 import ./tags { Channel }
 import ./signature { Signature }
 
@@ -54,7 +54,16 @@ pub data Calibration {
 }
 
 pub fn calibrate(csv_text: Str) -> Calibration {
-  patches = csv.decode<Patch>(csv_text, ',', csv.RecordOptions { trim_cells: true })
+  calibrate_patches(csv.decode<Patch>(csv_text, ',', csv.RecordOptions { trim_cells: true }))
+}
+
+fn calibrate_patches(patches: [Patch]) -> Calibration {
+  claim if succeeds {
+    every channel: Channel {
+      follows_readings(result.curves[Int(channel)], patches, channel)
+    }
+  }
+
   red = Ramp(patches, :red)
   green = Ramp(patches, :green)
   blue = Ramp(patches, :blue)
@@ -63,6 +72,23 @@ pub fn calibrate(csv_text: Str) -> Calibration {
     matrix: Matrix { red: red.primary, green: green.primary, blue: blue.primary },
     unused_patches: patches.count(patch => patch.lit_count() > 1),
   }
+}
+
+// There's a sample for each level, and where that level was measured, it's the measured light.
+spec fn follows_readings(samples: [i32], patches: [Patch], channel: Channel) -> Bool {
+  samples.size == 256 and samples[0] == 0 and every level in 1..256 {
+    if measured_share(patches, channel, level) is some(share) {
+      round_to_i32(share * 100_000_000.0) == some(samples[level])
+    }
+  }
+}
+
+// Where a level's luminance lies between black's and the channel's full one.
+spec fn measured_share(patches: [Patch], channel: Channel, level: Level) -> F64? {
+  black = try mean_reading(patches, channel, 0)
+  full = try mean_reading(patches, channel, 255)
+  reading = try mean_reading(patches, channel, level)
+  (reading.y - black.y) / (full.y - black.y)
 }
 
 // Replaces a profile's curves and matrix.
@@ -92,11 +118,17 @@ pub spec fn Calibration.is_saved_in(self, profile: Profile) -> Bool {
 
 // One channel's readings, with the glow of the black screen taken off. The steps are the measured
 // levels above black, in order.
-data Ramp { primary: Primary, steps: List<Step> }
+type Ramp { primary: Primary, steps: List<Step> }
+  claim @steps.size > 0 and @steps[0].level > 0 and @steps[@steps.size - 1].level == full_level
+  claim every at in 1..@steps.size { @steps[at - 1].level < @steps[at].level }
 
 data Step { level: Level, light: i32 }
 
 fn Ramp.new(patches: [Patch], channel: Channel) -> Ramp {
+  claim if succeeds {
+    every level in 1..256 { has_step(result.steps, patches, channel, level) }
+  }
+
   black = mean_reading(patches, channel, 0) else fail MeasurementError.no_black
   full =
     mean_reading(patches, channel, full_level) else fail MeasurementError.no_full_level(channel)
@@ -108,13 +140,26 @@ fn Ramp.new(patches: [Patch], channel: Channel) -> Ramp {
   if full.y <= black.y { fail MeasurementError.no_light(channel) }
 
   var steps = List<Step>()
-  for level in 1..=full_level {
+  for level in 1..full_level + 1 {
+    invariant every done in 1..level { has_step(steps, patches, channel, done) }
+    invariant every step in steps { 0 < step.level < level }
+    invariant every at in 1..steps.size { steps[at - 1].level < steps[at].level }
+    invariant if level > full_level { steps.size > 0 and steps[steps.size - 1].level == full_level }
+
     reading = mean_reading(patches, channel, level) else continue
     share = (reading.y - black.y) / (full.y - black.y)
     steps.push(Step { level, light: to_fixed(share, full_light, channel) })
   }
 
   Ramp { primary, steps }
+}
+
+// If the level was measured, it has a step with that light.
+spec fn has_step(steps: [Step], patches: [Patch], channel: Channel, level: Level) -> Bool {
+  share = measured_share(patches, channel, level) else return true
+  any step in steps {
+    step.level == level and round_to_i32(share * 100_000_000.0) == some(step.light)
+  }
 }
 
 data Reading { x: F64, y: F64, z: F64 }
@@ -138,9 +183,16 @@ fn round_to_i32(value: F64) -> i32? { i32.of(try value.round().to_int()) }
 
 // Returns a sample for each of the 256 levels.
 fn Ramp.samples(self) -> List<i32> {
+  claim result.size == 256 and result[0] == 0
+  claim every step in @steps { result[step.level] == step.light }
+
   var from = Step { level: 0, light: 0 }
   var samples: List<i32> = [from.light]
-  for to in @steps {
+  for at, to in @steps {
+    invariant from.level == if at == 0 { 0 } else { @steps[at - 1].level }
+    invariant samples.size == from.level + 1 and samples[0] == 0
+    invariant every step in @steps[..at] { samples.get(step.level) == some(step.light) }
+
     for level in from.level + 1..to.level { samples.push(light_between(from, to, level)) }
     samples.push(to.light)
     from = to
