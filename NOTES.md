@@ -26,7 +26,8 @@
   refuses any other file that isn't empty.
 - Repeated readings are averaged. Patches that light several channels are ignored, with a note.
 - A built curve follows luminance (Y), and has 256 samples, so sample 1 is level 0. Between readings
-  it follows a gamma of 2.2. Readings are never smoothed.
+  it follows a gamma of 2.2. Readings are never smoothed, but they're rounded to a sample's eight
+  decimal places, so a dip that's finer than that is flat.
 - `build` refuses a channel that's no brighter at 255 than black is.
 - A profile that can't be linked is still saved, with a warning, so that it can be mended.
 - A flat stretch in a curve isn't backward. There a link changes the signal as little as it can.

@@ -76,6 +76,21 @@ test "build tells of ignored patches and backward readings" with scenarios {
   })
 }
 
+test "readings that run backward in any channel end in a blocked link" with scenarios {
+  (row, fault) = each(
+    ("1,0,0,1,0.119,1", "rcrv runs backward at sample 2"),
+    ("0,129,0,1,18.010,1", "gcrv runs backward at sample 130"),
+    ("0,0,254,1,15.811,1", "bcrv runs backward at sample 256"),
+  )
+  with_tool(() => {
+    write_file("noisy.csv", concat([laptop, row]))
+    expect run_command("build noisy.csv -o laptop").exit_code == 0
+    expect run_command("link office laptop -o out.cube")
+      == refused("laptop can't be linked: curve {fault} of 256")
+    expect read_file("out.cube") is none
+  })
+}
+
 test "bad or missing measurements make no profile" with scenarios {
   with_tool(() => {
     write_file("bad.csv", "red,green,blue,X,Y,Z\n0,0,0,1,NaN,1\n")

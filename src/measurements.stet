@@ -1,11 +1,13 @@
 // Turns a colorimeter's readings into a screen's curves and matrix. The readings aren't smoothed:
 // if they run backward, so does the curve, and linking is blocked.
+part backward_readings
+
 import csv
-import ./curve { full_light }
+import ./curve { full_light, runs_backward }
 import ./fixed
 import ./matrix { Matrix, Primary, units_per_candela }
 import ./profile { Profile }
-import ./screen { stored_matrix, stored_numbers }
+import ./screen { is_linkable, stored_matrix, stored_numbers }
 import ./tags { Channel }
 import ./signature { Signature }
 
@@ -26,6 +28,13 @@ Patch is csv.Csv { x as "X", y as "Y", z as "Z" }
 fn Patch.lit_count(self) -> Int { [@red, @green, @blue].count(level => level > 0) }
 
 fn Patch.shows_only(self, channel: Channel, level: Level) -> Bool {
+  claim result
+    == ((@red, @green, @blue) == match channel {
+      :red => (level, 0, 0)
+      :green => (0, level, 0)
+      :blue => (0, 0, level)
+    })
+
   [@red, @green, @blue][Int(channel)] == level and @red + @green + @blue == level
 }
 

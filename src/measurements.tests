@@ -39,14 +39,29 @@ test "readings that run backward make a curve that's refused" {
   expect Curve(calibrate("{fewest}{rows}").curves[0]) fails :backward(_, _)
 }
 
-test "a curve runs backward only if its readings do" (readings: Map<u8, u8>, is_rising: Bool) {
+test "a dip counts if it reaches a sample's eighth decimal place" {
+  dipping = "{fewest}100,0,0,9,6,1\n101,0,0,9,"
+  expect Curve(calibrate("{dipping}5.9999998,1").curves[0]) fails :backward(102, 256)
+  expect Curve(calibrate("{dipping}5.99999998,1").curves[0]) succeeds
+}
+
+test "a curve runs backward only if its readings do" (
+  readings: Map<u8, u8>,
+  is_rising: Bool,
+  channel: Channel,
+) {
   levels = readings.keys().filter(level => 0 < level < 255).sorted()
   var lights = levels.map(level => Int(readings[level]) % 23)
   if is_rising { lights.sort() }
-  var text = "{fewest}"
-  for at, level in levels { text += "{level},0,0,0,{lights[at]},0\n" }
 
-  samples = calibrate(text).curves[0]
+  // Each channel's luminance runs from 1 to 21.
+  var text = fewest.replace("37,73,", "37,21,").replace("19,8,", "19,21,")
+  for at, level in levels {
+    sent = Channel.all.map(each => if each == channel { "{level}" } else { "0" })
+    text += "{sent.join(",")},0,{lights[at]},0\n"
+  }
+
+  samples = calibrate(text).curves[Int(channel)]
   expect samples.is_sorted() == (lights.is_sorted() and lights.all(light => 1 <= light <= 21))
   for at, level in levels { expect samples[level] == (lights[at] - 1) * 5_000_000 }
 }
