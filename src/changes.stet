@@ -1,7 +1,7 @@
 // Every change to a profile's file, from its old bytes to its new ones.
 import ./measurements { Calibration }
 import ./profile { Profile }
-import ./profile_format { decode, encode }
+import ./profile_format { decode, encode, file_bytes }
 import ./signature { Signature }
 import ./tags
 
@@ -22,6 +22,18 @@ pub fn Change.may_create(self) -> Bool {
 }
 
 pub fn Change.apply(self, file: [u8]) -> List<u8> {
+  // A valid change is never refused.
+  claim every saved: Profile {
+    if file == file_bytes(saved) and @is_valid_for(saved) { succeeds }
+  }
+
+  claim if file.is_empty() and self is :calibrate(_, _) and @is_valid_for(Profile()) { succeeds }
+
+  // Nothing but a profile is ever changed, apart from an empty file that's calibrated.
+  claim if succeeds {
+    if file.is_empty() { self is :calibrate(_, _) } else { file == file_bytes(decode(file)) }
+  }
+
   // A tag that wasn't named, known or not, has the same bytes in the new file as in the old.
   claim if succeeds and not file.is_empty() {
     every other: Signature {
@@ -33,7 +45,9 @@ pub fn Change.apply(self, file: [u8]) -> List<u8> {
     decode(result).get(signature) == some(bytes[..])
   }
 
-  claim if succeeds and self is :remove(signature) { decode(result).get(signature) is none }
+  claim if succeeds and self is :remove(signature) {
+    decode(file).get(signature) is not none and decode(result).get(signature) is none
+  }
 
   claim if succeeds and self is :calibrate(calibration, _) {
     calibration.is_saved_in(decode(result))
@@ -59,6 +73,15 @@ pub fn Change.apply(self, file: [u8]) -> List<u8> {
   }
 
   encode(edited)
+}
+
+spec fn Change.is_valid_for(self, saved: Profile) -> Bool {
+  match self {
+    :calibrate(calibration, name) =>
+      saved.has_room(5, calibration.byte_count() + (name?.size else 0))
+    :set(_, bytes) => saved.has_room(1, bytes.size)
+    :remove(signature) => saved.get(signature) is not none
+  }
 }
 
 spec fn Change.names(self, signature: Signature) -> Bool {

@@ -102,6 +102,7 @@ spec fn measured_share(patches: [Patch], channel: Channel, level: Level) -> F64?
 
 // Replaces a profile's curves and matrix.
 pub fn Calibration.write_to(self, edit profile: Profile) {
+  claim if (old profile).has_room(4, @byte_count()) { succeeds }
   claim if succeeds { @is_saved_in(profile) }
   claim if succeeds {
     profile.get(tags.matrix) == some(fixed.encode(@matrix.numbers())[..])
@@ -116,6 +117,10 @@ pub fn Calibration.write_to(self, edit profile: Profile) {
   }
 
   profile.set(tags.matrix, fixed.encode(@matrix.numbers()))
+}
+
+pub spec fn Calibration.byte_count(self) -> Int {
+  4 * (@curves[0].size + @curves[1].size + @curves[2].size + 9)
 }
 
 // Whoever reads the profile gets this matrix, and each channel's own curve.

@@ -85,10 +85,16 @@ pub fn Profile.get(self, signature: Signature) -> [u8]? {
   @block(@tags[try @position(signature)].span)
 }
 
+// The file's 32-bit numbers can count this many more tags and bytes.
+pub spec fn Profile.has_room(self, tag_count: Int, byte_count: Int) -> Bool {
+  @tags.size + tag_count < 1 << 32 and @data.size + byte_count < 1 << 32
+}
+
 // Gives a tag these bytes. It keeps its place in the directory, or goes last if it's new.
 pub fn Profile.set(edit self, signature: Signature, bytes: [u8]) {
   claim fails == (old @tags.size == max_size or old @data.size + bytes.size > max_size)
   claim if succeeds { @get(signature) == some(bytes) }
+  claim @tags.size <= old @tags.size + 1 and @data.size <= old @data.size + bytes.size
   claim every other: Signature { other == signature or @get(other) == (old self).get(other) }
 
   if @tags.size == max_size or @data.size + bytes.size > max_size { fail DirectoryError.too_large }
@@ -116,7 +122,7 @@ pub fn Profile.remove(edit self, signature: Signature) -> Bool {
 fn Profile.store(edit self, bytes: [u8]) -> Span {
   require @data.size + bytes.size <= max_size
   claim result.end() <= @data.size and @block(result) == bytes
-  claim @tags == old @tags
+  claim @tags == old @tags and @data.size <= old @data.size + bytes.size
   claim every signature: Signature { @get(signature) == (old self).get(signature) }
 
   if @tags.first_where(tag => @block(tag.span) == bytes) is some(twin) { return twin.span }
@@ -128,6 +134,7 @@ fn Profile.store(edit self, bytes: [u8]) -> Span {
 // Cuts a block out of the data, unless some tag still points into it.
 fn Profile.release(edit self, freed: Span) {
   require freed.end() <= @data.size
+  claim @tags.size == old @tags.size and @data.size <= old @data.size
   claim every signature: Signature { @get(signature) == (old self).get(signature) }
 
   if @tags.any(tag => tag.span.offset < freed.end() and freed.offset < tag.span.end()) { return }
