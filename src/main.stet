@@ -18,6 +18,10 @@ import ./storage
 import ./tags
 import ./values
 
+// Nothing is written except by these two, and only the link command saves a table.
+claim never uses files except [files.read, storage.change_profile, storage.save_table]
+claim never uses storage.save_table except [link_screens]
+
 // Builds monitor profiles from measurements, and links them into color correction tables.
 type Command =
   | build(measurements: cli.File, Build)  // make a profile from a CSV file, or recalibrate one
@@ -85,6 +89,20 @@ fn change_profile(file: cli.File, change: Change) {
 }
 
 fn link_screens(first: cli.File, second: cli.File, options: Linking) {
+  // A table is only saved if both profiles can be linked, and it's from the first to the second.
+  claim before storage.save_table(out, table) {
+    out == options.out
+      and table.grid.steps == options.grid
+      and was_read_from(first, table.link.source)
+      and was_read_from(second, table.link.target)
+  }
+
+  // The table that was saved is the one that's reported.
+  claim if succeeds { storage.save_table returned _ }
+  claim after storage.save_table(_, table) returned _ {
+    print_report(table, options.summary) returned _
+  }
+
   table = Table(read_link(first, second), Grid { steps: options.grid })
   storage.save_table(options.out, table)
   print_report(table, options.summary)
@@ -112,8 +130,24 @@ fn print_report(table: Table, is_summary: Bool) {
   if not table.missed.is_empty() { Console.print(report.missed_summary(table)) }
 }
 
+spec fn was_read_from(file: cli.File, linked: Screen) -> Bool {
+  any storage.read_profile(named) returned saved {
+    named == file and screen.is_linkable(saved) and linked.is_stored_in(saved)
+  }
+}
+
 // If the link is blocked, this fails with every fault of both profiles.
 fn read_link(first: cli.File, second: cli.File) -> Link {
+  claim if succeeds {
+    was_read_from(first, result.source) and was_read_from(second, result.target)
+  }
+
+  // Only a fault in a profile, or one that can't be read, blocks a link.
+  claim if fails {
+    storage.read_profile failed
+      or any storage.read_profile(_) returned saved { not screen.is_linkable(saved) }
+  }
+
   source = storage.read_profile(first)
   target = storage.read_profile(second)
   (Link { source: Screen.from_profile(source), target: Screen.from_profile(target) }) catch _ {

@@ -31,11 +31,7 @@ pub Fault is Shown {
 
 pub fn Screen.from_profile(profile: Profile) -> Screen {
   claim succeeds == is_linkable(profile)
-  claim if succeeds {
-    stored_matrix(profile) == some(result.matrix) and every channel: Channel {
-      stored_numbers(profile, tags.curve(channel)) == some(result.curves[Int(channel)].samples)
-    }
-  }
+  claim if succeeds { result.is_stored_in(profile) }
 
   curves = [read_curve(profile, :red), read_curve(profile, :green), read_curve(profile, :blue)]
   Screen { curves, matrix: read_matrix(profile) }
@@ -68,6 +64,13 @@ pub fn Screen.color_of(self, signal: Signal) -> Color {
 
 pub fn Screen.lights(self, signal: Signal) -> [Light; 3] {
   [@curves[0].light_at(signal[0]), @curves[1].light_at(signal[1]), @curves[2].light_at(signal[2])]
+}
+
+// The screen has the profile's matrix, and each channel's own curve.
+pub spec fn Screen.is_stored_in(self, profile: Profile) -> Bool {
+  stored_matrix(profile) == some(@matrix) and every channel: Channel {
+    stored_numbers(profile, tags.curve(channel)) == some(@curves[Int(channel)].samples)
+  }
 }
 
 pub spec fn is_linkable(profile: Profile) -> Bool {

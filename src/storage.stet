@@ -26,6 +26,9 @@ pub fn read_profile(file: cli.File) -> Profile {
 
 // Changes a profile all at once or not at all, taking turns with other runs. Returns what it saved.
 pub fn change_profile(file: cli.File, change: Change) -> Profile {
+  claim never uses files except [io.update]
+  claim io.update.calls.size <= 1
+
   var saved = List<u8>()
   io.update(file.path(), contents => {
     if contents is none and not change.may_create() { fail io.error(file.path(), :missing) }
@@ -40,6 +43,11 @@ pub fn change_profile(file: cli.File, change: Change) -> Profile {
 
 // Saves a table all at once or not at all, and never in a profile's place.
 pub fn save_table(file: cli.File, table: Table) {
+  claim never uses files except [files.read, io.save_or_print]
+  claim before io.save_or_print(out, _) {
+    out == some(file.path()) and last holds_profile(file.path()) returned false
+  }
+
   {
     if holds_profile(file.path()) {
       fail refusal("{file.text()}: a table can't replace a profile")
