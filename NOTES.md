@@ -30,6 +30,8 @@
   decimal places, so a dip that's finer than that is flat.
 - `build` refuses a channel that's no brighter at 255 than black is.
 - A profile that can't be linked is still saved, with a warning, so that it can be mended.
+- A table never replaces a profile, even one that's built while `link` runs. If the two are saved at
+  the same moment, `link` stops with "it's busy".
 - A flat stretch in a curve isn't backward. There a link changes the signal as little as it can.
 - Each channel is clipped by itself. Any clipping counts, however slight, and an entry counts once.
 - The report rounds colors to 8 bits, though the table has 16.

@@ -253,3 +253,15 @@ test "two commands at once act as if one ran after the other" (first: Writer, se
     with scenarios {
   with_tool(() => check_concurrent(first.arguments, second.arguments))
 }
+
+test "a link and a build that make the same file don't both succeed" with scenarios {
+  (link, build) = ("link office laptop -o new --grid 2", "build office.csv -o new")
+  (first, second) = each((link, build), (build, link))
+  starts_empty = each(false, true)
+  with_tool(() => {
+    if starts_empty { write_file("new", "") }
+
+    // A link that meets a build in the middle of its save gives way, and writes nothing.
+    check_concurrent(first, second, busy: ["new: it's busy"])
+  })
+}

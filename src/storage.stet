@@ -49,13 +49,21 @@ pub fn save_table(file: cli.File, table: Table) {
   }
 
   {
-    if holds_profile(file.path()) {
-      fail refusal("{file.text()}: a table can't replace a profile")
-    }
+    refuse_if_profile(file)
+    io.save_or_print(file.path(), add => {
+      cube.write(table, add)
 
-    io.save_or_print(file.path(), add => cube.write(table, add))
+      // Another run may have built one there since. Failing here leaves it in place.
+      refuse_if_profile(file)
+    })
   } catch io.Error(e) {
     fail file_error(e)
+  }
+}
+
+fn refuse_if_profile(file: cli.File) {
+  if holds_profile(file.path()) {
+    fail refusal("{file.text()}: a table can't replace a profile")
   }
 }
 
