@@ -62,3 +62,26 @@ test "tags that overlap in any way act as if each had its own copy" (
     for key, bytes in model { expect profile.get(key) == some(bytes[..]) }
   }
 }
+
+test "bytes that no tag pointed at outlast any edits" (
+  spans: [(Few, Few); 3],
+  edits: List<(Few, List<Few>?)>,
+) {
+  // Each byte is different, and no edit writes one of these, so each can be followed.
+  data: List<u8> = [10, 11, 12, 13, 14]
+  var tags = List<Tag>()
+  for code, (x, y) in spans {
+    tags.push(tag_at(Signature { code: u32(code) }, min(x, y), max(x, y) - min(x, y)))
+  }
+
+  var profile = Profile.from_parts(tags, data)
+  loose = data.filter(byte => not tags.any(tag => profile.block(tag.span).has(byte)))
+  for (code, value) in edits {
+    match value {
+      some(numbers) => profile.set(Signature { code }, numbers.map(number => u8(number)))
+      none => _ = profile.remove(Signature { code })
+    }
+
+    expect profile.data.filter(byte => loose.has(byte)) == loose
+  }
+}
