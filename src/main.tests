@@ -150,6 +150,7 @@ test "a refused edit changes nothing" with scenarios {
     expect run_command("set laptop toolong 1").exit_code == 2
     expect read_file_bytes("laptop") == before
     expect run_command("set typo name x").exit_code == 2
+    expect run_command("remove typo name").exit_code == 2
     expect read_file_bytes("typo") is none
   })
 }

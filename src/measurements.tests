@@ -29,6 +29,32 @@ test "readings may come in any order, and repeats are averaged" {
   expect calibration.curves[1] == calibrate(fewest).curves[1]
 }
 
+test "repeats of black and of a primary are averaged in each of X, Y and Z" {
+  // Black becomes (2, 3, 4), and red (44, 25, 9).
+  expect calibrate("{fewest}0,0,0,3,5,7\n255,0,0,46,29,15\n").matrix == Matrix {
+    red: [4_200_000, 2_200_000, 500_000],
+    green: [3_500_000, 7_000_000, 900_000],
+    blue: [1_700_000, 500_000, 9_200_001],
+  }
+}
+
+test "a screen that follows the power law gets it back, whichever levels were read" (
+  levels: List<u8>,
+) {
+  var text = "{fewest}"
+  for level in levels { text += "{level},0,0,1,{1.0 + 20.0 * power_law(level)},1\n" }
+
+  for level, sample in calibrate(text).curves[0] {
+    // The sample is rounded by up to half a unit. So is the reading below it, and that error grows
+    // with the curve's slope.
+    below = Int(levels.filter(each => 0 < each <= level).max() else u8(max(level, 1)))
+    growth = (F64(level) / F64(below)).pow(1.2)
+    expect (F64(sample) - 1e8 * power_law(level)).abs() <= 0.5 + 0.5 * growth
+  }
+}
+
+fn power_law(level: Int) -> F64 { (F64(level) / 255.0).pow(2.2) }
+
 test "patches that mix channels are counted, and change nothing" {
   expect calibrate("{fewest}255,255,255,95,100,108\n9,9,0,1,1,1\n")
     == Calibration { ..calibrate(fewest), unused_patches: 2 }

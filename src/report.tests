@@ -1,3 +1,4 @@
+import ./fixed
 import ./fixtures { cliff, diagonal, profile_of }
 import ./grid { Grid }
 import ./link { Link }
@@ -59,4 +60,22 @@ test "a color between steps says which of X, Y and Z are off, and how far" {
     "",
   ]
   expect table.clipped == [4, 5, 6, 7]
+}
+
+test "a color that's only off in Z says so" {
+  source = Screen.from_profile(profile_of(diagonal(10_000_000, 10_000_000, 9_900_000)))
+  target = Screen.from_profile(profile_of(diagonal(10_000_000, 10_000_000, 10_000_000), cliff()))
+  table = Table(Link { source, target }, Grid { steps: 2 })
+  expect table.missed == [4, 5, 6, 7]
+  expect missed_line(table, 4) == "#0000ff  #0000ff  Z 1.00 high"
+}
+
+test "a channel is measured against the ends of its own curve on the second screen" {
+  var profile = profile_of(diagonal(1, 1, 1))
+  source = Screen.from_profile(profile)
+  profile.set(tags.curve(:green), fixed.encode([10_000_000, 80_000_000]))
+  profile.set(tags.curve(:blue), fixed.encode([30_000_000, 60_000_000]))
+  lines = listed(Table(Link { source, target: Screen.from_profile(profile) }, Grid { steps: 2 }))
+  expect lines.first() == "#000000  #000000  green 10.00% under, blue 30.00% under"
+  expect lines.last() == "#ffffff  #ffffff  green 20.00% over, blue 40.00% over"
 }

@@ -21,6 +21,7 @@ test "a number is never rounded or cut to fit" {
 test "a known tag's form is checked, even in hex" {
   expect parse(:curve, "1") fails :not_a_curve
   expect parse_hex(:curve, "00000000 00000000 00") fails :not_a_curve
+  expect parse(:matrix, "1 2 3 4 5 6 7 8 9 10") fails :not_a_matrix
   expect parse_hex(:text, "ff") fails :not_text
   expect parse_hex(:unknown, "f") fails :not_hex
   expect parse_hex(:unknown, "ff 00") == [0xff, 0]
