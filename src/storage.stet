@@ -7,7 +7,7 @@ import ./failure { file_error, refusal }
 import ./link { Table }
 import ./measurements { Calibration }
 import ./profile { Profile }
-import ./profile_format
+import ./profile_format { file_bytes }
 
 fn read_bytes(file: cli.File) -> List<u8> {
   io.read(file.path()) catch e { fail file_error(e) }
@@ -20,6 +20,16 @@ pub fn read_measurements(file: cli.File) -> Calibration {
 }
 
 pub fn read_profile(file: cli.File) -> Profile {
+  claim if succeeds {
+    any io.read(path, _) returned contents {
+      path == file.path() and contents == file_bytes(result)
+    }
+  }
+
+  claim every sound: Profile {
+    every io.read(_, _) returned contents { contents != file_bytes(sound) or succeeds }
+  }
+
   bytes = read_bytes(file)
   profile_format.decode(bytes) catch e { fail refusal("{file.text()}: {e}") }
 }
@@ -28,6 +38,9 @@ pub fn read_profile(file: cli.File) -> Profile {
 pub fn change_profile(file: cli.File, change: Change) -> Profile {
   claim never uses files except [io.update]
   claim io.update.calls.size <= 1
+  claim before io.update(path, _, _, _) { path == file.path() }
+  claim before Change.apply(applied, _) { applied == change }
+  claim if succeeds { io.update returned _ }
 
   var saved = List<u8>()
   io.update(file.path(), contents => {
@@ -47,6 +60,9 @@ pub fn save_table(file: cli.File, table: Table) {
   claim before io.save_or_print(out, _) {
     out == some(file.path()) and last holds_profile(file.path()) returned false
   }
+
+  claim before cube.write(written, _) { written == table }
+  claim if succeeds { io.save_or_print returned _ }
 
   {
     refuse_if_profile(file)
