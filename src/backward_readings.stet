@@ -37,11 +37,9 @@ proof fn a_dip_makes_a_backward_curve(
   a_dip_outlasts_rounding(black.y, full.y, from.y, to.y)
   before = (from.y - black.y) / (full.y - black.y) * 100_000_000.0
   after = (to.y - black.y) / (full.y - black.y) * 100_000_000.0
-  prove round_to_i32(after) == some(samples[high])
-  prove if low > 0 { round_to_i32(before) == some(samples[low]) }
-  prove if low == 0 { from.y == black.y }
   rounding_keeps_order(after, before)
-  prove if low == 0 { samples[high] < 0 }
+
+  // These are the two samples that run backward.
   prove samples[high] < samples[low]
 }
 

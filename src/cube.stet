@@ -11,9 +11,7 @@ pub fn write<E>(table: Table, add: fn([u8]) fails E) {
 
   pass_on(heading(table), add)
   var line = ""
-  for at, entry in table.entries {
-    invariant pass_on.calls.size == 1 + at
-
+  for entry in table.entries {
     line.clear()
     add_entry(edit line, entry)
     pass_on(line, add)

@@ -45,9 +45,7 @@ pub proof fn no_color_is_skipped(grid: Grid, red: Size, green: Size, blue: Size)
     grid.is_step(drive, [red, green, blue][channel])
   }
 
-  splits(red, green + grid.steps * blue, grid.steps)
   splits(green, blue, grid.steps)
-  splits(blue, 0, grid.steps)
 }
 
 pub proof fn no_color_is_repeated(grid: Grid, earlier: Size, later: Size) {

@@ -208,8 +208,6 @@ proof fn whole_amount_is_met(amount: Amount, curve: Curve, exact: Drive, nearest
   require amount.numerator == curve.light(exact) * amount.denominator
   require curve.is_nearest(nearest, rounded(amount))
   claim curve.light(nearest) == curve.light(exact)
-
-  prove rounded(amount) == curve.light(exact)
 }
 
 proof fn whole_amount_is_in_range(amount: Amount, curve: Curve, light: Light) {

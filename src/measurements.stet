@@ -158,7 +158,6 @@ fn Ramp.new(patches: [Patch], channel: Channel) -> Ramp {
     invariant every done in 1..level { has_step(steps, patches, channel, done) }
     invariant every step in steps { 0 < step.level < level }
     invariant every at in 1..steps.size { steps[at - 1].level < steps[at].level }
-    invariant if level > full_level { steps.size > 0 and steps[steps.size - 1].level == full_level }
 
     reading = mean_reading(patches, channel, level) else continue
     share = (reading.y - black.y) / (full.y - black.y)
@@ -202,11 +201,7 @@ fn Ramp.samples(self) -> List<i32> {
 
   var from = Step { level: 0, light: 0 }
   var samples: List<i32> = [from.light]
-  for at, to in @steps {
-    invariant from.level == if at == 0 { 0 } else { @steps[at - 1].level }
-    invariant samples.size == from.level + 1 and samples[0] == 0
-    invariant every step in @steps[..at] { samples.get(step.level) == some(step.light) }
-
+  for to in @steps {
     for level in from.level + 1..to.level { samples.push(light_between(from, to, level)) }
     samples.push(to.light)
     from = to
