@@ -38,6 +38,26 @@ test "repeats of black and of a primary are averaged in each of X, Y and Z" {
   }
 }
 
+test "a channel that's no brighter than black is refused, however often it was read" {
+  dim = "red,green,blue,X,Y,Z\n0,0,0,0.1,0.1,0.1\n255,0,0,41,21,2\n0,255,0,36,72,12\n"
+  dead = "0,0,255,0.11,0.1,0.12\n".repeat(each(1..=7))
+  expect calibrate("{dim}{dead}") fails MeasurementError.no_light(:blue)
+}
+
+test "a flat stretch isn't backward, however often its levels were read" {
+  text = """
+    red,green,blue,X,Y,Z
+    0,0,0,0.1,0.1,0.1
+    255,0,0,44,25.7,3.8
+    0,255,0,36,72,12
+    0,0,255,18,7,95
+
+    """
+  lower = "16,0,0,0.2,0.174,0.1\n".repeat(each(1..=3))
+  higher = "17,0,0,0.2,0.174,0.1\n".repeat(each(1..=3))
+  expect Curve(calibrate("{text}{lower}{higher}").curves[0]) succeeds
+}
+
 test "a screen that follows the power law gets it back, whichever levels were read" (
   levels: List<u8>,
 ) {
