@@ -58,6 +58,40 @@ test "a flat stretch isn't backward, however often its levels were read" {
   expect Curve(calibrate("{text}{lower}{higher}").curves[0]) succeeds
 }
 
+// A colorimeter's reading, in cd/m².
+type Measured = Decimal(3)
+
+// One row of red for each reading, with the same value in X, Y and Z.
+fn red_rows(level: Level, thousandths: [Int]) -> Text {
+  thousandths.map(Measured.units).map(value => "{level},0,0,{value},{value},{value}\n").join("")
+}
+
+// What a build makes of these rows, or why it refuses them.
+fn outcome(rows: Str) -> Text {
+  text = "red,green,blue,X,Y,Z\n0,255,0,36,72,12\n0,0,255,18,7,95\n{rows}"
+  built = calibrate(text) catch e { return "{e}" }
+  "{built.matrix} {built.curves}"
+}
+
+test "repeats act exactly as one reading of their mean" (
+  black: u8,
+  rises: [u16; 3],
+  errors: [List<i8>; 4],
+) {
+  // A dead channel is on the edge of being refused, and a range of 25.6 cd/m² puts many shares on
+  // the edge between two samples.
+  range = each(0, 25_600, Int(rises[2]))
+  var once = "", repeated = ""
+  for at, (level, rise) in [(0, 0), (16, Int(rises[0])), (17, Int(rises[1])), (255, range)] {
+    mean = black + rise
+    readings = errors[at].map(error => mean + error) + [mean - errors[at].sum(error => Int(error))]
+    once += red_rows(level, [mean])
+    repeated += red_rows(level, readings)
+  }
+
+  expect outcome(repeated) == outcome(once)
+}
+
 test "a screen that follows the power law gets it back, whichever levels were read" (
   levels: List<u8>,
 ) {
