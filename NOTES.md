@@ -24,7 +24,9 @@
 ## Other rules
 - `build` over an existing profile replaces its curves and matrix, and its name if one is given. It
   refuses any other file that isn't empty.
-- Repeated readings are averaged. Patches that light several channels are ignored, with a note.
+- A reading is taken to twelve decimal places, and refused if it's beyond ±1,000,000 cd/m².
+- Repeated readings act exactly as one reading of their mean.
+- Patches that light several channels are ignored, with a note.
 - A built curve follows luminance (Y), and has 256 samples, so sample 1 is level 0. Between readings
   it follows a gamma of 2.2. Readings are never smoothed, but they're rounded to a sample's eight
   decimal places, so a dip that's finer than that is flat.

@@ -95,7 +95,7 @@ test "bad or missing measurements make no profile" with scenarios {
   with_tool(() => {
     write_file("bad.csv", "red,green,blue,X,Y,Z\n0,0,0,1,NaN,1\n")
     expect run_command("build bad.csv -o new")
-      == refused("bad.csv: Y: must be a finite number, on line 2")
+      == refused("bad.csv: Y: must be a number from -1,000,000 to 1,000,000, on line 2")
     expect run_command("build gone.csv -o new")
       == CommandResult { exit_code: 2, stderr: "monlink: gone.csv: no such file or folder\n" }
     expect read_file_bytes("new") is none

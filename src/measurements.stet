@@ -7,6 +7,7 @@ import ./curve { full_light, runs_backward }
 import ./fixed
 import ./matrix { Matrix, Primary, units_per_candela }
 import ./profile { Profile }
+import ./reading { Cell, Reading, is_nearest, mean, reading_units_per_candela }
 import ./screen { is_linkable, stored_matrix, stored_numbers }
 import ./tags { Channel }
 import ./signature { Signature }
@@ -17,10 +18,9 @@ const full_level = 255
 const gamma = 2.2
 
 type Level = Int where 0 <= it <= full_level
-type Finite = F64 where it.is_finite(), "must be a finite number"
 
 // A color that was sent to the screen, and the light that came back, in cd/m².
-data Patch { red: Level, green: Level, blue: Level, x: Finite, y: Finite, z: Finite }
+data Patch { red: Level, green: Level, blue: Level, x: Cell, y: Cell, z: Cell }
 
 Patch is csv.Csv { x as "X", y as "Y", z as "Z" }
 
@@ -69,7 +69,8 @@ pub fn calibrate(csv_text: Str) -> Calibration {
 fn calibrate_patches(patches: [Patch]) -> Calibration {
   claim if succeeds {
     every channel: Channel {
-      follows_readings(result.curves[Int(channel)], patches, channel)
+      lights_up(patches, channel)
+        and follows_readings(result.curves[Int(channel)], patches, channel)
     }
   }
 
@@ -83,21 +84,27 @@ fn calibrate_patches(patches: [Patch]) -> Calibration {
   }
 }
 
+// The channel is brighter at its full level than black is.
+spec fn lights_up(patches: [Patch], channel: Channel) -> Bool {
+  black = mean_reading(patches, channel, 0) else return false
+  full = mean_reading(patches, channel, 255) else return false
+  full.y > black.y
+}
+
 // There's a sample for each level, and where that level was measured, it's the measured light.
 spec fn follows_readings(samples: [i32], patches: [Patch], channel: Channel) -> Bool {
   samples.size == 256 and samples[0] == 0 and every level in 1..256 {
-    if measured_share(patches, channel, level) is some(share) {
-      round_to_i32(share * 100_000_000.0) == some(samples[level])
-    }
+    mean_reading(patches, channel, level) is none
+      or is_measured_share(samples[level], patches, channel, level)
   }
 }
 
-// Where a level's luminance lies between black's and the channel's full one.
-spec fn measured_share(patches: [Patch], channel: Channel, level: Level) -> F64? {
-  black = try mean_reading(patches, channel, 0)
-  full = try mean_reading(patches, channel, 255)
-  reading = try mean_reading(patches, channel, level)
-  (reading.y - black.y) / (full.y - black.y)
+// The sample says where the level's luminance lies between black's and the channel's full one.
+spec fn is_measured_share(sample: Int, patches: [Patch], channel: Channel, level: Level) -> Bool {
+  black = mean_reading(patches, channel, 0) else return false
+  full = mean_reading(patches, channel, 255) else return false
+  measured = mean_reading(patches, channel, level) else return false
+  is_nearest(sample, (measured.y - black.y) * 100_000_000, full.y - black.y)
 }
 
 // Replaces a profile's curves and matrix.
@@ -139,6 +146,7 @@ type Ramp { primary: Primary, steps: List<Step> }
 data Step { level: Level, light: i32 }
 
 fn Ramp.new(patches: [Patch], channel: Channel) -> Ramp {
+  claim if succeeds { lights_up(patches, channel) }
   claim if succeeds {
     every level in 1..256 { has_step(result.steps, patches, channel, level) }
   }
@@ -147,9 +155,9 @@ fn Ramp.new(patches: [Patch], channel: Channel) -> Ramp {
   full =
     mean_reading(patches, channel, full_level) else fail MeasurementError.no_full_level(channel)
   primary = [
-    to_fixed(full.x - black.x, units_per_candela, channel),
-    to_fixed(full.y - black.y, units_per_candela, channel),
-    to_fixed(full.z - black.z, units_per_candela, channel),
+    to_fixed(full.x - black.x, reading_units_per_candela, units_per_candela, channel),
+    to_fixed(full.y - black.y, reading_units_per_candela, units_per_candela, channel),
+    to_fixed(full.z - black.z, reading_units_per_candela, units_per_candela, channel),
   ]
   if full.y <= black.y { fail MeasurementError.no_light(channel) }
 
@@ -159,9 +167,9 @@ fn Ramp.new(patches: [Patch], channel: Channel) -> Ramp {
     invariant every step in steps { 0 < step.level < level }
     invariant every at in 1..steps.size { steps[at - 1].level < steps[at].level }
 
-    reading = mean_reading(patches, channel, level) else continue
-    share = (reading.y - black.y) / (full.y - black.y)
-    steps.push(Step { level, light: to_fixed(share, full_light, channel) })
+    measured = mean_reading(patches, channel, level) else continue
+    light = to_fixed(measured.y - black.y, full.y - black.y, full_light, channel)
+    steps.push(Step { level, light })
   }
 
   Ramp { primary, steps }
@@ -169,30 +177,30 @@ fn Ramp.new(patches: [Patch], channel: Channel) -> Ramp {
 
 // If the level was measured, it has a step with that light.
 spec fn has_step(steps: [Step], patches: [Patch], channel: Channel, level: Level) -> Bool {
-  share = measured_share(patches, channel, level) else return true
-  any step in steps {
-    step.level == level and round_to_i32(share * 100_000_000.0) == some(step.light)
+  mean_reading(patches, channel, level) is none or any step in steps {
+    step.level == level and is_measured_share(step.light, patches, channel, level)
   }
 }
-
-data Reading { x: F64, y: F64, z: F64 }
 
 fn mean_reading(patches: [Patch], channel: Channel, level: Level) -> Reading? {
   repeats = patches.filter(patch => patch.shows_only(channel, level))
   if repeats.is_empty() { return none }
-  count = F64(repeats.size)
   Reading {
-    x: repeats.sum(patch => patch.x) / count,
-    y: repeats.sum(patch => patch.y) / count,
-    z: repeats.sum(patch => patch.z) / count,
+    x: mean(repeats.map(patch => patch.x.units)),
+    y: mean(repeats.map(patch => patch.y.units)),
+    z: mean(repeats.map(patch => patch.z.units)),
   }
 }
 
-fn to_fixed(value: F64, units_in_one: Int, channel: Channel) -> i32 {
-  round_to_i32(value * F64(units_in_one)) else fail MeasurementError.too_large(channel)
-}
+// Returns a fraction as one of a profile's numbers.
+fn to_fixed(numerator: Int, denominator: Int, units_in_one: Int, channel: Channel) -> i32 {
+  require denominator > 0
+  claim if succeeds { is_nearest(result, numerator * units_in_one, denominator) }
 
-fn round_to_i32(value: F64) -> i32? { i32.of(try value.round().to_int()) }
+  units = numerator.mul_div(units_in_one, denominator, :half_up)
+    else fail MeasurementError.too_large(channel)
+  i32.of(units) else fail MeasurementError.too_large(channel)
+}
 
 // Returns a sample for each of the 256 levels.
 fn Ramp.samples(self) -> List<i32> {
@@ -217,6 +225,8 @@ fn light_between(from: Step, to: Step, level: Level) -> i32 {
   light = signed_power(start + (end - start) * part, gamma)
   round_to_i32(light) else panic("it lies between two samples")
 }
+
+fn round_to_i32(value: F64) -> i32? { i32.of(try value.round().to_int()) }
 
 // A reading that's darker than black has negative light.
 fn signed_power(base: F64, exponent: F64) -> F64 {

@@ -153,10 +153,17 @@ test "measurements that can't describe a screen are refused" {
   )
   expect calibrate(fewest.replace("19,8,", "19,1,")) fails MeasurementError.no_light(:blue)
   expect calibrate(fewest.replace("42", "21476")) fails MeasurementError.too_large(:red)
-  expect calibrate("{fewest}5,0,0,1,1e300,1") fails MeasurementError.too_large(:red)
+  expect calibrate("{fewest}5,0,0,1,1e6,1") fails MeasurementError.too_large(:red)
 }
 
 test "a cell that isn't a level or a number is refused, with its line" {
-  row = each("256,0,0,1,1,1", "-1,0,0,1,1,1", "5,0,0,1,NaN,1", "5,0,0,inf,1,1", "5,0,0,1,,1")
+  row = each(
+    "256,0,0,1,1,1",
+    "-1,0,0,1,1,1",
+    "5,0,0,1,NaN,1",
+    "5,0,0,inf,1,1",
+    "5,0,0,1,,1",
+    "5,0,0,1,1e300,1",
+  )
   expect calibrate("{fewest}{row}") fails csv.RecordError { line: 6, .. }
 }
