@@ -155,6 +155,38 @@ test "a refused edit changes nothing" with scenarios {
   })
 }
 
+// How the program is handed an argument, whose bytes needn't be UTF-8.
+fn typed(pieces: [[u8]]) -> Text { system.decode_file_name(concat(pieces)) }
+
+test "a name that isn't UTF-8 is refused" with scenarios {
+  command = each("set laptop name", "build office.csv -o laptop --name")
+  with_tool(() => {
+    before = read_file_bytes("laptop")
+    expect run_command("{command} {typed(["B", [0xfc], "ro"])}")
+      == refused("tag name needs UTF-8 text")
+    expect read_file_bytes("laptop") == before
+  })
+}
+
+test "a name is saved as it was typed" with scenarios {
+  command = each("set laptop name", "build office.csv -o laptop --name")
+
+  // The second is a character that also stands for a stray byte in an argument.
+  name = each("Büro", "\u{10fefc}")
+  with_tool(() => {
+    expect run_command("{command} {typed([name])}") == CommandResult {}
+    expect saved_profile("laptop").get(tags.name) == some(name.bytes)
+  })
+}
+
+test "a signature is the four bytes that were typed" with scenarios {
+  with_tool(() => {
+    expect run_command("set laptop {typed(["caf", [0xe9]])} --hex 01") == CommandResult {}
+    expect run_command("get laptop 0x636166e9 --hex") == CommandResult { stdout: "01\n" }
+    expect run_command("set laptop {typed([[0xe9]])} --hex 01").exit_code == 2
+  })
+}
+
 test "a screen linked to itself gets a table that changes nothing" with scenarios {
   with_tool(() => {
     expect run_command("link office office -o same.cube --grid 2")
