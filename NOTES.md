@@ -38,6 +38,7 @@
 - Each channel is clipped by itself. Any clipping counts, however slight, and an entry counts once.
 - The report rounds colors to 8 bits, though the table has 16.
 - `set` refuses a number that doesn't fit exactly, and bytes of the wrong form for a known tag.
+- A name that isn't UTF-8 is refused, by `set` and by `build`.
 - A tag that's set to the same bytes as another shares its block. An edit keeps the order of the
   tags, and any bytes that no tag pointed at, but offsets may move.
 - A file that lists a tag twice, is cut short, has extra bytes or has another version is refused.

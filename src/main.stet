@@ -53,8 +53,12 @@ Build is cli.Cli { out as "-o --out PROFILE", name as "--name NAME" }
 Linking is cli.Cli { out as "-o --out TABLE" }
 
 fn build(measurements: cli.File, options: Build) {
+  name = options.name.map(typed => values.parse_text(typed)) catch e {
+    fail refusal("tag {tags.name} {e}")
+  }
+
   calibration = storage.read_measurements(measurements)
-  change_profile(options.out, :calibrate(calibration, options.name))
+  change_profile(options.out, :calibrate(calibration, name))
   if calibration.unused_patches > 0 {
     tell("note: ignored {calibration.unused_patches.with_noun("patch", "patches")} of mixed color")
   }

@@ -1,6 +1,7 @@
 // The four bytes that name a tag. Other tools may use any bytes, so a signature that isn't visible
 // ASCII is written in hex, as in 0x00ff0001.
 import codec
+import system
 
 pub data Signature { code: u32 }
 
@@ -15,7 +16,8 @@ pub Signature is FromText {
   misfit = "must be four characters, or 0x and eight hex digits"
 
   fn read(text: Str) -> Signature? {
-    if text.size == 4 { return Signature { code: try text.bytes.be32(0) } }
+    typed = system.raw_name_bytes(text)
+    if typed.size == 4 { return Signature { code: try typed.be32(0) } }
     bytes = try codec.from_hex(try text.strip_prefix("0x"))
     if bytes.size == 4 { Signature { code: try bytes.be32(0) } } else { none }
   }

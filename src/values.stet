@@ -1,6 +1,7 @@
 // A tag's value as the user reads and types it.
 import codec
 import printf
+import system
 import ./fixed
 import ./tags { Kind }
 
@@ -48,7 +49,7 @@ pub ValueError is Shown {
 
 pub fn parse(kind: Kind, text: Str) -> List<u8> {
   bytes = match kind {
-    :text => copy text.bytes
+    :text => parse_text(text).into_bytes()
     :curve => fixed.encode(text.words().map(word => parse_number<Sample>(word)))
     :matrix => fixed.encode(text.words().map(word => parse_number<Candelas>(word)))
     :unknown => fail ValueError.unknown_tag
@@ -56,6 +57,11 @@ pub fn parse(kind: Kind, text: Str) -> List<u8> {
 
   check(kind, bytes)
   bytes
+}
+
+// An argument comes with any bytes that aren't UTF-8 escaped, so this looks at what was typed.
+pub fn parse_text(argument: Str) -> Text {
+  system.raw_name_bytes(argument).into_text() else fail ValueError.not_text
 }
 
 pub fn parse_hex(kind: Kind, text: Str) -> List<u8> {
