@@ -38,6 +38,15 @@ expect_exit 0 "$PROGRAM" set wide.mprf gcrv "$("$PROGRAM" get wide.mprf rcrv)"
 expect_exit 0 "$PROGRAM" link wide.mprf wide.mprf -o table.cube
 expect_text out ': 0 of 4,913 sampled colors'
 
+# A table that goes to standard output has nothing after it, and its report isn't lost.
+cp wide.mprf dim.mprf
+expect_exit 0 "$PROGRAM" set dim.mprf rcrv 0 0.5
+expect_exit 0 "$PROGRAM" link wide.mprf dim.mprf -o table.cube --grid 2
+mv out report
+expect_exit 0 "$PROGRAM" link wide.mprf dim.mprf -o /dev/stdout --grid 2
+cmp out table.cube
+cmp err report
+
 expect_exit 2 "$PROGRAM" build missing.csv -o missing.mprf
 expect_text err 'no such file or folder'
 
