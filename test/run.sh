@@ -38,14 +38,26 @@ expect_exit 0 "$PROGRAM" set wide.mprf gcrv "$("$PROGRAM" get wide.mprf rcrv)"
 expect_exit 0 "$PROGRAM" link wide.mprf wide.mprf -o table.cube
 expect_text out ': 0 of 4,913 sampled colors'
 
-# A table that goes to standard output has nothing after it, and its report isn't lost.
+# However a table is sent to standard output, nothing follows it, and its report isn't lost.
 cp wide.mprf dim.mprf
 expect_exit 0 "$PROGRAM" set dim.mprf rcrv 0 0.5
 expect_exit 0 "$PROGRAM" link wide.mprf dim.mprf -o table.cube --grid 2
 mv out report
-expect_exit 0 "$PROGRAM" link wide.mprf dim.mprf -o /dev/stdout --grid 2
-cmp out table.cube
-cmp err report
+ln -s /dev/stdout alias
+for name in /dev/stdout /dev/fd/1 alias out; do
+  expect_exit 0 "$PROGRAM" link wide.mprf dim.mprf -o "$name" --grid 2
+  cmp out table.cube
+  cmp err report
+done
+for name in /dev/stdout /dev/fd/1 alias; do
+  "$PROGRAM" link wide.mprf dim.mprf -o "$name" --grid 2 2> err | cmp - table.cube
+  cmp err report
+done
+
+# Any other table leaves the report on standard output, even if both are thrown away.
+"$PROGRAM" link wide.mprf dim.mprf -o table.cube --grid 2 | cmp - report
+"$PROGRAM" link wide.mprf dim.mprf -o /dev/null --grid 2 > /dev/null 2> err
+test ! -s err
 
 expect_exit 2 "$PROGRAM" build missing.csv -o missing.mprf
 expect_text err 'no such file or folder'
