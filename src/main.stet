@@ -108,8 +108,21 @@ fn link_screens(first: cli.File, second: cli.File, options: Linking) {
   }
 
   table = Table(read_link(first, second), Grid { steps: options.grid })
+  is_output_taken = storage.is_standard_output(options.out)
   storage.save_table(options.out, table)
-  print_report(table, options.summary)
+  if is_output_taken {
+    with Console = ErrorConsole {} { print_report(table, options.summary) }
+  } else {
+    print_report(table, options.summary)
+  }
+}
+
+// Prints on standard error.
+type ErrorConsole {}
+
+ErrorConsole is Console {
+  fn print(self, text: Str) { io.print_error(text) }
+  fn line(self, line: LogLine) { Log.line(line) }
 }
 
 fn print_report(table: Table, is_summary: Bool) {

@@ -77,6 +77,15 @@ pub fn save_table(file: cli.File, table: Table) {
   }
 }
 
+// Whether saving here would mix with what's printed, or replace it. A terminal can show both.
+pub fn is_standard_output(file: cli.File) -> Bool {
+  {
+    io.stat(file.path())?.kind != some(:char_device) and io.is_same_file(file.path(), "/dev/stdout")
+  } catch io.Error(e) {
+    fail file_error(e)
+  }
+}
+
 fn refuse_if_profile(file: cli.File) {
   if holds_profile(file.path()) {
     fail refusal("{file.text()}: a table can't replace a profile")

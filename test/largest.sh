@@ -15,7 +15,7 @@ END
 # The second screen's red is 0.1% dimmer, so it lacks just the colors whose red is 255. The table is
 # about 450 MB, so it goes through a pipe.
 "$PROGRAM" set second mtrx 40.959 20.979 1.998 36 72 12 18 7 95
-"$PROGRAM" link first second --grid 256 -o /dev/stdout | awk '
+"$PROGRAM" link first second --grid 256 -o /dev/stdout 2>&1 | awk '
   /^[01]/ { entries++ }
   /^#ff/ { listed++ }
   /^Clipped/ { counted = $7 }
