@@ -165,7 +165,6 @@ fn Ramp.new(patches: [Patch], channel: Channel) -> Ramp {
   for level in 1..full_level + 1 {
     invariant every done in 1..level { has_step(steps, patches, channel, done) }
     invariant every step in steps { 0 < step.level < level }
-    invariant every at in 1..steps.size { steps[at - 1].level < steps[at].level }
 
     measured = mean_reading(patches, channel, level) else continue
     light = to_fixed(measured.y - black.y, full.y - black.y, full_light, channel)

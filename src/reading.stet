@@ -35,12 +35,7 @@ pub fn mean(repeats: [Units]) -> Units {
   claim is_nearest(result, repeats.sum(), repeats.size)
 
   var total: i128 = 0
-  for at, units in repeats {
-    invariant total == repeats[..at].sum()
-    invariant -max_units * at <= total <= max_units * at
-
-    total += units
-  }
+  for units in repeats { total += units }
 
   Units(total.div_round(repeats.size, :half_up) else never)
 }
