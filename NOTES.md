@@ -1,29 +1,10 @@
 # Notes
 
 ## Open questions about the spec
-- Does "agree" include brightness? Taken as yes: the screens stand side by side, so a link matches
-  the light itself, in cd/m². A color that's too bright for the second screen is one it can't show.
-- Does it include the glow of a black screen? Taken as no: a profile has only curves and a matrix,
-  so the glow is subtracted from the measurements, and black stays black. So two screens whose
-  blacks are 5 cd/m² apart can be reported as matching everywhere.
-- Does a fault in the first profile block a link, though only the second is inverted? Taken as yes.
-- Is a nearly singular matrix one that "can't be inverted"? Taken as no: only a determinant of
-  exactly 0 blocks, after the matrix is rounded to five decimal places. Such a screen links, and the
-  report lists all that it can't show, but its table may send red as blue.
-- How near do two colors have to be, to "agree"? Taken as rule 5 says, which is meant to be finer
-  than the eye can tell. A color that's in range and misses that, as where a curve jumps, is one the
-  second screen can't show. It's listed and counted apart from the clipped ones, and doesn't block.
-- Should a measured white or gray be checked against the profile? Taken as no: it's ignored, with a
-  note, even if it's twice as bright as the channels add up to.
-- Is a dip that's within a meter's noise "backward"? Taken as yes, and a dip in X or Z alone as no.
-  A build with such a dip still replaces a good profile's curves, with a warning and no backup.
-- Must a CSV file end with a line break? Taken as no, so one that's cut short in its last number
-  builds without a warning.
+- Should a measured white be checked against the profile? Taken as no: it's ignored, with a note,
+  even if it's twice as bright as the channels add up to.
+- May a build with a dip replace a good profile's curves? Taken as yes, with a warning and no backup.
 - May a table replace a file that isn't a profile, such as the measurements? Taken as yes.
-- Should `link` lock its output file? Taken as no, since the largest table would then be held in
-  memory, or a lock be taken on the user's folder. So a profile can be lost if it arrives while a
-  table of that name is being synced, which can take 0.1 s. It has to come from another program, or
-  from a build while a second `link` to that name was under way and is then killed.
 
 ## What must always hold
 1. Editing one tag never changes another, even one that shared its bytes.
@@ -42,11 +23,16 @@
 - Patches that light several channels are ignored, with a note.
 - A built curve follows luminance (Y), and has 256 samples, so sample 1 is level 0. Between readings
   it follows a gamma of 2.2. Readings are never smoothed, but they're rounded to a sample's eight
-  decimal places, so a dip that's finer than that is flat.
+  decimal places, so a dip that's finer than that is flat. Any other dip in Y is backward, even
+  within a meter's noise, and one in X or Z alone isn't.
 - `build` refuses a channel that's no brighter at 255 than black is.
 - A profile that can't be linked is still saved, with a warning, so that it can be mended.
-- A table doesn't replace a profile, even one that's built while `link` runs, apart from the case
-  in the last question. If the two are saved at the same moment, `link` stops with "it's busy".
+- A fault in the first profile blocks a link, though only the second is inverted.
+- Only a determinant of exactly 0 blocks, after the matrix is rounded to five decimal places. A
+  nearly singular screen links, and the report lists all that it can't show, but its table may send
+  red as blue.
+- A table doesn't replace a profile, even one that's built while `link` runs, apart from the last
+  moment of its save. If the two are saved at the same moment, `link` stops with "it's busy".
 - A flat stretch in a curve isn't backward. There a link changes the signal as little as it can.
 - Each channel is clipped by itself. Any clipping counts, however slight, and an entry counts once.
 - The report rounds colors to 8 bits, though the table has 16.
