@@ -11,6 +11,19 @@ import ./signature { Signature }
 const laptop: [u8] = embed "../examples/laptop.csv"
 const office: [u8] = embed "../examples/office.csv"
 
+// The fewest readings. Above black, the channels' luminances add up to 100 cd/m².
+const desk = """
+  red,green,blue,X,Y,Z
+  0,0,0,0.1,0.1,0.1
+  255,0,0,41.1,21.1,2.1
+  0,255,0,36.1,72.1,12.1
+  0,0,255,18.1,7.1,95.1
+
+  """
+
+// Red's luminance drops by 0.001 cd/m², which is within a meter's noise.
+const dip = "5,0,0,0.108,0.104,0.1\n6,0,0,0.108,0.103,0.1\n"
+
 // Runs a test on a machine that has two screens' measurements and profiles.
 fn with_tool(scene: fn()) {
   scenarios.run(main, autostart: false, () => {
@@ -18,6 +31,17 @@ fn with_tool(scene: fn()) {
     write_file("office.csv", office)
     expect run_command("build laptop.csv -o laptop --name Laptop") == CommandResult {}
     expect run_command("build office.csv -o office") == CommandResult {}
+    scene()
+  })
+}
+
+// Runs a test on a machine that has the desk's profile, and its measurements with and without a
+// dip.
+fn with_desk(scene: fn()) {
+  scenarios.run(main, autostart: false, () => {
+    write_file("desk.csv", desk)
+    write_file("dip.csv", "{desk}{dip}")
+    expect run_command("build desk.csv -o desk.mprf") == CommandResult {}
     scene()
   })
 }
@@ -187,23 +211,29 @@ test "a signature is the four bytes that were typed" with scenarios {
   })
 }
 
+// The table that changes no color, on a grid of 2.
+const unchanging_table = """
+  # Made by monlink. Entries clipped: 0 of 8
+  LUT_3D_SIZE 2
+  0.000000 0.000000 0.000000
+  1.000000 0.000000 0.000000
+  0.000000 1.000000 0.000000
+  1.000000 1.000000 0.000000
+  0.000000 0.000000 1.000000
+  1.000000 0.000000 1.000000
+  0.000000 1.000000 1.000000
+  1.000000 1.000000 1.000000
+
+  """
+
+fn nothing_clipped() -> CommandResult {
+  CommandResult { stdout: "Clipped to the second screen's range: 0 of 8 sampled colors.\n" }
+}
+
 test "a screen linked to itself gets a table that changes nothing" with scenarios {
   with_tool(() => {
-    expect run_command("link office office -o same.cube --grid 2")
-      == CommandResult { stdout: "Clipped to the second screen's range: 0 of 8 sampled colors.\n" }
-    expect read_file("same.cube") == """
-      # Made by monlink. Entries clipped: 0 of 8
-      LUT_3D_SIZE 2
-      0.000000 0.000000 0.000000
-      1.000000 0.000000 0.000000
-      0.000000 1.000000 0.000000
-      1.000000 1.000000 0.000000
-      0.000000 0.000000 1.000000
-      1.000000 0.000000 1.000000
-      0.000000 1.000000 1.000000
-      1.000000 1.000000 1.000000
-
-      """
+    expect run_command("link office office -o same.cube --grid 2") == nothing_clipped()
+    expect read_file("same.cube") == unchanging_table
   })
 }
 
@@ -263,6 +293,29 @@ test "a table never replaces a profile" with scenarios {
         == refused("{out}: a table can't replace a profile")
       expect read_file_bytes(out) == before
     }
+  })
+}
+
+fn not_replaced(name: Str) -> CommandResult {
+  refused("{name}: a table can only replace an empty file, or a table that monlink made")
+}
+
+test "a table doesn't replace measurements, or another tool's table" with scenarios {
+  out = each("dip.csv", "film.cube")
+  with_desk(() => {
+    write_file("film.cube", "TITLE \"Film look\"\nLUT_3D_SIZE 2\n{"0.5 0.5 0.5\n".repeat(8)}")
+    before = read_file_bytes(out)
+    expect run_command("link desk.mprf desk.mprf -o {out} --grid 2") == not_replaced(out)
+    expect read_file_bytes(out) == before
+  })
+}
+
+test "a table replaces one of monlink's own" with scenarios {
+  with_desk(() => {
+    heading = "# Made by monlink. Entries clipped: 8 of 8\nLUT_3D_SIZE 2\n"
+    write_file("old.cube", "{heading}{"1.000000 1.000000 1.000000\n".repeat(8)}")
+    expect run_command("link desk.mprf desk.mprf -o old.cube --grid 2") == nothing_clipped()
+    expect read_file("old.cube") == unchanging_table
   })
 }
 
