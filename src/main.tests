@@ -3,6 +3,8 @@ import server/scenarios {
   CommandResult, check_all_or_nothing, check_concurrent, read_file, read_file_bytes, run_command,
   write_file,
 }
+import file_details
+import sim
 import ./fixtures { cliff, diagonal, profile_of }
 import ./profile { Profile, Span, Tag }
 import ./profile_format
@@ -316,6 +318,52 @@ test "a table replaces one of monlink's own" with scenarios {
     write_file("old.cube", "{heading}{"1.000000 1.000000 1.000000\n".repeat(8)}")
     expect run_command("link desk.mprf desk.mprf -o old.cube --grid 2") == nothing_clipped()
     expect read_file("old.cube") == unchanging_table
+  })
+}
+
+test "a table replaces a file only if it's empty, or begins as monlink's do" (
+  is_whole_mark: Bool,
+  mark_size: u8,
+  rest: List<u8>,
+) with scenarios {
+  mark = "# Made by monlink."
+  before = concat([mark.first_bytes(if is_whole_mark { mark.size } else { mark_size % 19 }), rest])
+  out = each("file", "shortcut")
+  with_desk(() => {
+    write_file("file", before)
+    file_details.make_symlink("file", "shortcut") catch e { panic("{e}") }
+    result = run_command("link desk.mprf desk.mprf -o {out} --grid 2")
+    if before.is_empty() or before.starts_with(mark) {
+      expect result == nothing_clipped()
+      expect read_file("file") == unchanging_table
+    } else {
+      as_profile = refused("{out}: a table can't replace a profile")
+      expect result == if before.starts_with("MPRF") { as_profile } else { not_replaced(out) }
+      expect read_file_bytes("file") == some(copy before)
+    }
+  })
+}
+
+test "a file that arrives while link runs is kept, but for the last moment" with scenarios {
+  source = each("desk.mprf", "desk.csv")
+  with_desk(() => {
+    contents = read_file_bytes(source) else []
+    var lost_before = List<Int>()
+    for operation in 1..=30 {
+      out = "new{operation}"
+      (_, arrival) = sim.pause_at_file_operation(
+        operation,
+        1m,
+        () => run_command("link desk.mprf desk.mprf -o {out} --grid 2"),
+        _ => write_file(out, contents),
+      )
+
+      if operation == 30 { expect arrival is none }  // So no operation was left out.
+      if arrival is not none and read_file_bytes(out) != contents { lost_before.push(operation) }
+    }
+
+    // The last moment is the three file operations that put the finished table in place.
+    expect lost_before.size <= 3
   })
 }
 

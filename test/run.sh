@@ -54,6 +54,41 @@ for name in /dev/stdout /dev/fd/1 alias; do
   cmp err report
 done
 
+# A table that's sent to a stream follows what the stream's file holds, and replaces nothing.
+cat wide.csv table.cube > both
+for name in /dev/stdout /dev/fd/1 /proc/self/fd/1 alias; do
+  cp wide.csv log
+  "$PROGRAM" link wide.mprf dim.mprf -o "$name" --grid 2 >> log 2> err
+  cmp log both
+  cmp err report
+done
+for name in /dev/stderr /dev/fd/2; do
+  cp wide.csv log
+  "$PROGRAM" link wide.mprf dim.mprf -o "$name" --grid 2 2>> log | cmp - report
+  cmp log both
+done
+
+# Runs a link whose standard output is added to a file, and checks that it leaves the file alone.
+expect_kept() {
+  cp "$1" log
+  expect_exit 1 sh -c '"$PROGRAM" link wide.mprf dim.mprf -o "$0" --grid 2 >> log' "$2"
+  expect_text err "$2: a table can"
+  cmp log "$1"
+}
+
+# A file isn't a stream just because one is redirected to it, and a profile is never added to.
+ln -s log shortcut
+expect_kept wide.csv log
+expect_kept wide.csv shortcut
+expect_kept wide.mprf /dev/stdout
+
+# A named pipe is written, and not read.
+mkfifo pipe
+timeout 60 cat pipe > piped &
+expect_exit 0 timeout 60 "$PROGRAM" link wide.mprf dim.mprf -o pipe --grid 2
+wait
+cmp piped table.cube
+
 # Any other table leaves the report on standard output, even if both are thrown away.
 "$PROGRAM" link wide.mprf dim.mprf -o table.cube --grid 2 | cmp - report
 "$PROGRAM" link wide.mprf dim.mprf -o /dev/null --grid 2 > /dev/null 2> err
