@@ -4,7 +4,6 @@
 - Should a measured white be checked against the profile? Taken as no: it's ignored, with a note,
   even if it's twice as bright as the channels add up to.
 - May a build with a dip replace a good profile's curves? Taken as yes, with a warning and no backup.
-- May a table replace a file that isn't a profile, such as the measurements? Taken as yes.
 
 ## What must always hold
 1. Editing one tag never changes another, even one that shared its bytes.
@@ -14,6 +13,8 @@
 5. A sampled color that the report doesn't list looks the same on both screens: by their profiles,
    each of X, Y and Z on the second is within 0.1% of the first's, or within 0.01 cd/m².
 6. A command that's refused or interrupted never costs me a profile.
+7. Apart from the last moment of its save, a table never replaces a file that isn't empty or one of
+   monlink's own tables.
 
 ## Other rules
 - `build` over an existing profile replaces its curves and matrix, and its name if one is given. It
@@ -31,8 +32,11 @@
 - Only a determinant of exactly 0 blocks, after the matrix is rounded to five decimal places. A
   nearly singular screen links, and the report lists all that it can't show, but its table may send
   red as blue.
-- A table doesn't replace a profile, even one that's built while `link` runs, apart from the last
-  moment of its save. If the two are saved at the same moment, `link` stops with "it's busy".
+- A file that arrives while `link` runs is judged like one that was there before. If a build and a
+  table are saved at the same moment, `link` stops with "it's busy".
+- A table that's sent to standard output or error goes wherever the shell redirected that, unless
+  it's a profile. Those streams are known by their names in /dev, /dev/fd and /proc/self/fd, or a
+  symbolic link straight to one. By any other name, as in `-o log >> log`, it's an ordinary file.
 - A flat stretch in a curve isn't backward. There a link changes the signal as little as it can.
 - Each channel is clipped by itself. Any clipping counts, however slight, and an entry counts once.
 - The report rounds colors to 8 bits, though the table has 16.

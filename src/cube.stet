@@ -3,6 +3,9 @@ import ./curve { Drive, full_drive }
 import ./link { Table }
 import ./screen { Signal }
 
+// Every table begins with this, which is how a later run knows that it may be replaced.
+pub const mark = "# Made by monlink."
+
 // Passes the file to `add` a piece at a time, since the largest is hundreds of megabytes.
 pub fn write<E>(table: Table, add: fn([u8]) fails E) {
   // The pieces are the heading, and then a line for each entry, in order.
@@ -24,7 +27,7 @@ fn pass_on<E>(piece: [u8], add: fn([u8]) fails E) { add(piece) }
 fn heading(table: Table) -> Text {
   claim result == heading_lines(table)
 
-  comment = "# Made by monlink. Entries clipped: {table.clipped.size} of {table.entries.size}"
+  comment = "{mark} Entries clipped: {table.clipped.size} of {table.entries.size}"
   "{comment}\nLUT_3D_SIZE {table.grid.steps}\n"
 }
 

@@ -1,5 +1,6 @@
 // Every file that the program reads or writes goes through here.
 import cli
+import file_details
 import io
 import ./changes { Change }
 import ./cube
@@ -54,27 +55,35 @@ pub fn change_profile(file: cli.File, change: Change) -> Profile {
   profile_format.decode(saved) catch _ { panic("what was encoded reads back") }
 }
 
-// Saves a table all at once or not at all, and never in a profile's place.
+// Saves a table all at once or not at all. It only takes the place of an empty file or another
+// table.
 pub fn save_table(file: cli.File, table: Table) {
   claim never uses files except [files.read, io.save_or_print]
-  claim before io.save_or_print(out, _) {
-    out == some(file.path()) and last holds_profile(file.path()) returned false
-  }
-
+  claim before io.save_or_print(out, _) { out == some(file.path()) and was_found_free(file) }
   claim before cube.write(written, _) { written == table }
   claim if succeeds { io.save_or_print returned _ }
 
   {
-    refuse_if_profile(file)
+    refuse_if_taken(file)
     io.save_or_print(file.path(), add => {
       cube.write(table, add)
 
-      // Another run may have built one there since. Failing here leaves it in place.
-      refuse_if_profile(file)
+      // A file may have arrived there since. Failing here leaves it in place.
+      refuse_if_taken(file)
     })
   } catch io.Error(e) {
     fail file_error(e)
   }
+}
+
+// At the latest look, there was nothing to lose there: no bytes, one of monlink's tables, or a
+// stream that doesn't lead to a profile.
+spec fn was_found_free(file: cli.File) -> Bool {
+  last first_bytes(file.path()) returned start
+    and not profile_format.has_magic(start)
+    and (start.is_empty()
+      or start.starts_with("# Made by monlink.")
+      or is_stream(file) returned true)
 }
 
 // Whether saving here would mix with what's printed, or replace it. A terminal can show both.
@@ -86,14 +95,38 @@ pub fn is_standard_output(file: cli.File) -> Bool {
   }
 }
 
-fn refuse_if_profile(file: cli.File) {
-  if holds_profile(file.path()) {
+fn refuse_if_taken(file: cli.File) {
+  start = first_bytes(file.path())
+  if profile_format.has_magic(start) {
     fail refusal("{file.text()}: a table can't replace a profile")
   }
+
+  if start.is_empty() or start.starts_with(cube.mark) or is_stream(file) { return }
+  fail refusal(
+    "{file.text()}: a table can only replace an empty file, or a table that monlink made"
+  )
 }
 
-fn holds_profile(path: Path) -> Bool {
+// Returns enough of a file to tell what it is, or nothing if there's no regular file.
+fn first_bytes(path: Path) -> List<u8> {
   // Reading a pipe or a terminal would wait.
-  if io.stat(path)?.kind != some(:file) { return false }
-  io.open(path).read_exact(0, 4) is some(start) and profile_format.has_magic(start)
+  if io.stat(path)?.kind != some(:file) { return [] }
+  var start = List.filled(cube.mark.size, u8(0))
+  start.truncate(io.open(path).read_at(0, edit start))
+  start
+}
+
+const stream_names: List<Text> = [
+  "/dev/stdout", "/dev/fd/1", "/proc/self/fd/1", "/dev/stderr", "/dev/fd/2", "/proc/self/fd/2",
+]
+
+// A table that's sent to a standard stream replaces nothing, even if that's redirected to a file.
+// This has to go by the name, since `-o log >> log` is the same file, but would replace it.
+fn is_stream(file: cli.File) -> Bool {
+  if stream_names.has(file.text()) { return true }
+  target = file_details.link_target(file.path()) catch io.Error { reason: :invalid, .. } {
+    return false  // It isn't a symbolic link.
+  }
+
+  stream_names.any(name => name.bytes == target)
 }
