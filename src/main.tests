@@ -25,6 +25,7 @@ const desk = """
 
 // Red's luminance drops by 0.001 cd/m², which is within a meter's noise.
 const dip = "5,0,0,0.108,0.104,0.1\n6,0,0,0.108,0.103,0.1\n"
+const dip_fault = "runs backward at sample 7 of 256"
 
 // Runs a test on a machine that has two screens' measurements and profiles.
 fn with_tool(scene: fn()) {
@@ -114,6 +115,36 @@ test "readings that run backward in any channel end in a blocked link" with scen
     expect run_command("link office laptop -o out.cube")
       == refused("laptop can't be linked: curve {fault} of 256")
     expect read_file("out.cube") is none
+  })
+}
+
+test "a dip doesn't cost a profile that can be linked" with scenarios {
+  options = each("", "--name Noisy")
+  with_desk(() => {
+    before = read_file_bytes("desk.mprf")
+    expect run_command("build dip.csv -o desk.mprf {options}") == CommandResult {
+      exit_code: 1,
+      stderr: """
+        monlink: desk.mprf: the new profile couldn't be linked: curve rcrv {dip_fault}
+        monlink: desk.mprf: the old profile was kept
+
+        """,
+    }
+
+    expect read_file_bytes("desk.mprf") == before
+  })
+}
+
+test "a dip is saved in a new file, an empty one, or a profile that's blocked" with scenarios {
+  out = each("new.mprf", "empty.mprf", "desk.mprf")
+  with_desk(() => {
+    write_file("empty.mprf", "")
+    expect run_command("remove desk.mprf mtrx").exit_code == 0
+    expect run_command("build dip.csv -o {out}") == CommandResult {
+      stderr: "monlink: warning: {out} can't be linked: curve rcrv {dip_fault}\n",
+    }
+
+    expect run_command("get {out} rcrv").stdout.contains(" 0.00019048 0.00014286 ")
   })
 }
 
