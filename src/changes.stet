@@ -2,6 +2,7 @@
 import ./measurements { Calibration }
 import ./profile { Profile }
 import ./profile_format { decode, encode, file_bytes }
+import ./screen { is_linkable }
 import ./signature { Signature }
 import ./tags
 
@@ -32,6 +33,11 @@ pub fn Change.apply(self, file: [u8]) -> List<u8> {
   // Nothing but a profile is ever changed, apart from an empty file that's calibrated.
   claim if succeeds {
     if file.is_empty() { self is :calibrate(_, _) } else { file == file_bytes(decode(file)) }
+  }
+
+  // A build never turns a profile that can be linked into one that can't.
+  claim if succeeds and self is :calibrate(_, _) and not file.is_empty() {
+    if is_linkable(decode(file)) { is_linkable(decode(result)) }
   }
 
   // A tag that wasn't named, known or not, has the same bytes in the new file as in the old.
