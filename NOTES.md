@@ -3,7 +3,6 @@
 ## Open questions about the spec
 - Should a measured white be checked against the profile? Taken as no: it's ignored, with a note,
   even if it's twice as bright as the channels add up to.
-- May a build with a dip replace a good profile's curves? Taken as yes, with a warning and no backup.
 
 ## What must always hold
 1. Editing one tag never changes another, even one that shared its bytes.
@@ -15,6 +14,7 @@
 6. A command that's refused or interrupted never costs me a profile.
 7. Apart from the last moment of its save, a table never replaces a file that isn't empty or one of
    monlink's own tables.
+8. A build never turns a profile that can be linked into one that can't.
 
 ## Other rules
 - `build` over an existing profile replaces its curves and matrix, and its name if one is given. It
@@ -27,7 +27,7 @@
   decimal places, so a dip that's finer than that is flat. Any other dip in Y is backward, even
   within a meter's noise, and one in X or Z alone isn't.
 - `build` refuses a channel that's no brighter at 255 than black is.
-- A profile that can't be linked is still saved, with a warning, so that it can be mended.
+- `set` and `remove` save a profile that can't be linked, with a warning, so that it can be mended.
 - A fault in the first profile blocks a link, though only the second is inverted.
 - Only a determinant of exactly 0 blocks, after the matrix is rounded to five decimal places. A
   nearly singular screen links, and the report lists all that it can't show, but its table may send

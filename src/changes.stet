@@ -2,7 +2,7 @@
 import ./measurements { Calibration }
 import ./profile { Profile }
 import ./profile_format { decode, encode, file_bytes }
-import ./screen { is_linkable }
+import ./screen { Fault, is_linkable }
 import ./signature { Signature }
 import ./tags
 
@@ -13,6 +13,9 @@ pub data NoSuchTag { signature: Signature }
 pub NoSuchTag is Shown {
   fn text(self) -> Text { "it has no tag {@signature}" }
 }
+
+// The old profile can be linked, and these faults would block the new one.
+pub data WouldBlock { faults: List<Fault> }
 
 // Calibrating can also start a profile, in a file that's missing or empty.
 pub fn Change.may_create(self) -> Bool {
@@ -71,8 +74,11 @@ pub fn Change.apply(self, file: [u8]) -> List<u8> {
   var edited = if file.is_empty() and @may_create() { Profile() } else { decode(file) }
   match self {
     :calibrate(calibration, name) => {
+      was_linkable = screen.faults(edited).is_empty()
       if name is some(text) { edited.set(tags.name, text) }
       calibration.write_to(edit edited)
+      faults = screen.faults(edited)
+      if was_linkable and not faults.is_empty() { fail WouldBlock { faults } }
     }
     :set(signature, bytes) => edited.set(signature, bytes)
     :remove(signature) => if not edited.remove(signature) { fail NoSuchTag { signature } }
@@ -83,8 +89,10 @@ pub fn Change.apply(self, file: [u8]) -> List<u8> {
 
 spec fn Change.is_valid_for(self, saved: Profile) -> Bool {
   match self {
-    :calibrate(calibration, name) =>
-      saved.has_room(5, calibration.byte_count() + (name?.size else 0))
+    :calibrate(calibration, name) => saved.has_room(
+      5,
+      calibration.byte_count() + (name?.size else 0),
+    ) and (calibration.is_linkable() or not is_linkable(saved))
     :set(_, bytes) => saved.has_room(1, bytes.size)
     :remove(signature) => saved.get(signature) is not none
   }

@@ -86,7 +86,7 @@ fn set(file: cli.File, signature: Signature, value: Str, form: Form) {
   change_profile(file, :set(signature, bytes))
 }
 
-// A profile that can't be linked is still saved, so that it can be inspected and mended.
+// What's saved may be a profile that can't be linked, so that it can be inspected and mended.
 fn change_profile(file: cli.File, change: Change) {
   saved = storage.change_profile(file, change)
   for message in link_blockers(file, saved) { tell("warning: {message}") }

@@ -111,9 +111,9 @@ test "readings that run backward in any channel end in a blocked link" with scen
   )
   with_tool(() => {
     write_file("noisy.csv", concat([laptop, row]))
-    expect run_command("build noisy.csv -o laptop").exit_code == 0
-    expect run_command("link office laptop -o out.cube")
-      == refused("laptop can't be linked: curve {fault} of 256")
+    expect run_command("build noisy.csv -o noisy").exit_code == 0
+    expect run_command("link office noisy -o out.cube")
+      == refused("noisy can't be linked: curve {fault} of 256")
     expect read_file("out.cube") is none
   })
 }
@@ -133,6 +133,27 @@ test "a dip doesn't cost a profile that can be linked" with scenarios {
 
     expect read_file_bytes("desk.mprf") == before
   })
+}
+
+test "a build that's refused gives each fault of the new profile" with scenarios {
+  with_desk(() => {
+    // Blue reads just as red does, and is brighter at 254 than at 255.
+    twins = desk.replace("18.1,7.1,95.1", "41.1,21.1,2.1")
+    write_file("bad.csv", "{twins}{dip}0,0,254,42,22,2\n")
+    expect run_command("build bad.csv -o desk.mprf").stderr == """
+      monlink: desk.mprf: the new profile couldn't be linked: curve rcrv {dip_fault}
+      monlink: desk.mprf: the new profile couldn't be linked: curve bcrv runs backward at sample 256 of 256
+      monlink: desk.mprf: the new profile couldn't be linked: matrix mtrx can't be inverted
+      monlink: desk.mprf: the old profile was kept
+
+      """
+  })
+}
+
+test "a dip doesn't replace a good profile that's built at the same time" with scenarios {
+  (noisy, good) = ("build dip.csv -o new", "build desk.csv -o new")
+  (first, second) = each((noisy, good), (good, noisy))
+  with_desk(() => check_concurrent(first, second))
 }
 
 test "a dip is saved in a new file, an empty one, or a profile that's blocked" with scenarios {

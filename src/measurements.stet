@@ -130,6 +130,10 @@ pub spec fn Calibration.byte_count(self) -> Int {
   4 * (@curves[0].size + @curves[1].size + @curves[2].size + 9)
 }
 
+pub spec fn Calibration.is_linkable(self) -> Bool {
+  not @matrix.is_singular() and every channel: Channel { curve.is_usable(@curves[Int(channel)]) }
+}
+
 // Whoever reads the profile gets this matrix, and each channel's own curve.
 pub spec fn Calibration.is_saved_in(self, profile: Profile) -> Bool {
   stored_matrix(profile) == some(@matrix) and every channel: Channel {

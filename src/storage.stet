@@ -2,9 +2,9 @@
 import cli
 import file_details
 import io
-import ./changes { Change }
+import ./changes { Change, WouldBlock }
 import ./cube
-import ./failure { file_error, refusal }
+import ./failure { Failure, file_error, refusal }
 import ./link { Table }
 import ./measurements { Calibration }
 import ./profile { Profile }
@@ -46,13 +46,26 @@ pub fn change_profile(file: cli.File, change: Change) -> Profile {
   var saved = List<u8>()
   io.update(file.path(), contents => {
     if contents is none and not change.may_create() { fail io.error(file.path(), :missing) }
-    saved = change.apply(contents else []) catch e { fail refusal("{file.text()}: {e}") }
+    saved = change.apply(contents else []) catch e {
+      fail match e {
+        WouldBlock(blocked) => old_profile_kept(file, blocked)
+        else => refusal("{file.text()}: {e}")
+      }
+    }
+
     saved
   }) catch io.Error(e) {
     fail file_error(e)
   }
 
   profile_format.decode(saved) catch _ { panic("what was encoded reads back") }
+}
+
+fn old_profile_kept(file: cli.File, blocked: WouldBlock) -> Failure {
+  var messages =
+    blocked.faults.map(fault => "{file.text()}: the new profile couldn't be linked: {fault}")
+  messages.push("{file.text()}: the old profile was kept")
+  Failure { cause: :refused, messages }
 }
 
 // Saves a table all at once or not at all. It only takes the place of an empty file or another
