@@ -169,6 +169,24 @@ test "a dip is saved in a new file, an empty one, or a profile that's blocked" w
   })
 }
 
+fn white_warning(white: Str, channels: Str) -> Text {
+  "monlink: warning: white is {white} cd/m² above black, but the channels add up to {channels}\n"
+}
+
+test "a white that's boosted or dimmed is saved as before, with a warning" with scenarios {
+  (rows, white, ignored) = each(
+    ("255,255,255,190.1,200.1,218.1\n", "200.00", "1 patch"),
+    ("255,255,255,91,95.5,104\n255,255,255,90,94.5,103\n", "94.90", "2 patches"),
+  )
+  with_desk(() => {
+    write_file("white.csv", "{desk}{rows}")
+    note = "monlink: note: ignored {ignored} of mixed color\n"
+    expect run_command("build white.csv -o white.mprf")
+      == CommandResult { stderr: "{white_warning(white, "100.00")}{note}" }
+    expect read_file_bytes("white.mprf") == read_file_bytes("desk.mprf")
+  })
+}
+
 test "bad or missing measurements make no profile" with scenarios {
   with_tool(() => {
     write_file("bad.csv", "red,green,blue,X,Y,Z\n0,0,0,1,NaN,1\n")
