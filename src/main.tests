@@ -187,6 +187,47 @@ test "a white that's boosted or dimmed is saved as before, with a warning" with 
   })
 }
 
+// Two readings of a color, whose luminances have this mean, in thousandths of a cd/m².
+fn two_rows(color: Str, x_and_z: (Int, Int), mean: Int, error: i8) -> Text {
+  [mean + error, mean - error].map(y => "{color},{x_and_z.0},{y}e-3,{x_and_z.1}\n").join("")
+}
+
+// Thousandths as a warning gives them, with a half rounded away from 0.
+fn two_places(thousandths: Int) -> Text {
+  hundredths = (thousandths.abs() + 5) / 10
+  sign = if thousandths < 0 and hundredths > 0 { "-" } else { "" }
+  "{sign}{hundredths / 100}.{(hundredths % 100).zero_pad(2)}"
+}
+
+test "a build warns if, and only if, white is more than 5% off" (
+  black: i16,
+  rises: [u16; 3],
+  errors: [i8; 5],
+  any_excess: i16,
+) with scenarios {
+  // Each channel's light is a multiple of 20, so that white can be exactly 5% off.
+  lights = rises.map(rise => 20 * (Int(rise) + 1))
+  sum = lights.sum()
+  edge = sum / 20
+  white = sum + each(edge, edge + 1, -edge, -edge - 1, Int(any_excess))
+  rows = [
+    "red,green,blue,X,Y,Z\n",
+    two_rows("255,255,255", (1, 1), black + white, errors[0]),
+    two_rows("0,0,0", (0, 0), black, errors[1]),
+    two_rows("255,0,0", (41, 0), black + lights[0], errors[2]),
+    two_rows("0,255,0", (0, 0), black + lights[1], errors[3]),
+    two_rows("0,0,255", (0, 95), black + lights[2], errors[4]),
+    "255,255,254,9,9,9\n255,0,255,9,9,9\n128,128,128,9,9,9\n",
+  ]
+  is_off = 100 * white > 105 * sum or 100 * white < 95 * sum
+  warning = if is_off { white_warning(two_places(white), two_places(sum)) } else { "" }
+  with_desk(() => {
+    write_file("white.csv", rows.join(""))
+    expect run_command("build white.csv -o desk.mprf")
+      == CommandResult { stderr: "{warning}monlink: note: ignored 5 patches of mixed color\n" }
+  })
+}
+
 test "bad or missing measurements make no profile" with scenarios {
   with_tool(() => {
     write_file("bad.csv", "red,green,blue,X,Y,Z\n0,0,0,1,NaN,1\n")
