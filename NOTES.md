@@ -1,8 +1,7 @@
 # Notes
 
 ## Open questions about the spec
-- Should a measured white be checked against the profile? Taken as no: it's ignored, with a note,
-  even if it's twice as bright as the channels add up to.
+None.
 
 ## What must always hold
 1. Editing one tag never changes another, even one that shared its bytes.
@@ -15,13 +14,17 @@
 7. Apart from the last moment of its save, a table never replaces a file that isn't empty or one of
    monlink's own tables.
 8. A build never turns a profile that can be linked into one that can't.
+9. A measured white that's more than 5% off is never saved without a warning.
 
 ## Other rules
 - `build` over an existing profile replaces its curves and matrix, and its name if one is given. It
   refuses any other file that isn't empty.
 - A reading is taken to twelve decimal places, and refused if it's beyond ±1,000,000 cd/m².
 - Repeated readings act exactly as one reading of their mean.
-- Patches that light several channels are ignored, with a note.
+- Patches that light several channels don't change the profile, and a note counts them as ignored.
+  That includes white.
+- White is checked on the means, to their twelve decimal places, and not on the profile's rounded
+  matrix. The warning comes after the save, and rounds a half away from 0.
 - A built curve follows luminance (Y), and has 256 samples, so sample 1 is level 0. Between readings
   it follows a gamma of 2.2. Readings are never smoothed, but they're rounded to a sample's eight
   decimal places, so a dip that's finer than that is flat. Any other dip in Y is backward, even

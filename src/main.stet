@@ -53,12 +53,24 @@ Build is cli.Cli { out as "-o --out PROFILE", name as "--name NAME" }
 Linking is cli.Cli { out as "-o --out TABLE" }
 
 fn build(measurements: cli.File, options: Build) {
+  // What's saved is what was measured, and a white that doesn't add up is then warned of.
+  claim before storage.change_profile(_, change) {
+    change is :calibrate(saved, _) and storage.read_measurements(measurements) returned saved
+  }
+
+  claim after storage.change_profile(_, change) returned _ {
+    if change is :calibrate(saved, _) and saved.white_mismatch is some(mismatch) {
+      warn(mismatch.text()) returned _
+    }
+  }
+
   name = options.name.map(typed => values.parse_text(typed)) catch e {
     fail refusal("tag {tags.name} {e}")
   }
 
   calibration = storage.read_measurements(measurements)
   change_profile(options.out, :calibrate(calibration, name))
+  if calibration.white_mismatch is some(mismatch) { warn(mismatch.text()) }
   if calibration.unused_patches > 0 {
     tell("note: ignored {calibration.unused_patches.with_noun("patch", "patches")} of mixed color")
   }
@@ -89,7 +101,7 @@ fn set(file: cli.File, signature: Signature, value: Str, form: Form) {
 // What's saved may be a profile that can't be linked, so that it can be inspected and mended.
 fn change_profile(file: cli.File, change: Change) {
   saved = storage.change_profile(file, change)
-  for message in link_blockers(file, saved) { tell("warning: {message}") }
+  for message in link_blockers(file, saved) { warn(message) }
 }
 
 fn link_screens(first: cli.File, second: cli.File, options: Linking) {
@@ -176,6 +188,8 @@ fn read_link(first: cli.File, second: cli.File) -> Link {
 fn link_blockers(file: cli.File, contents: Profile) -> List<Text> {
   screen.faults(contents).map(fault => "{file.text()} can't be linked: {fault}")
 }
+
+fn warn(message: Str) { tell("warning: {message}") }
 
 // Prints a line on standard error, with any control characters escaped.
 fn tell(message: Str) { Log.line("monlink: {system.unquoted_line(message)}") }

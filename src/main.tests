@@ -187,6 +187,18 @@ test "a white that's boosted or dimmed is saved as before, with a warning" with 
   })
 }
 
+test "a build warns of white only if it saves, even a profile that's blocked" with scenarios {
+  with_desk(() => {
+    write_file("both.csv", "{desk}{dip}255,255,255,0,-1000000,0\n")
+    warning = white_warning("-1000000.10", "100.00")
+    expect run_command("build both.csv -o desk.mprf") == run_command("build dip.csv -o desk.mprf")
+    saved = run_command("build both.csv -o new.mprf")
+    expect saved.exit_code == 0
+      and saved.stderr.contains(dip_fault)
+      and saved.stderr.contains(warning)
+  })
+}
+
 // Two readings of a color, whose luminances have this mean, in thousandths of a cd/m².
 fn two_rows(color: Str, x_and_z: (Int, Int), mean: Int, error: i8) -> Text {
   [mean + error, mean - error].map(y => "{color},{x_and_z.0},{y}e-3,{x_and_z.1}\n").join("")

@@ -1,13 +1,13 @@
 // Turns a colorimeter's readings into a screen's curves and matrix. The readings aren't smoothed:
 // if they run backward, so does the curve, and linking is blocked.
-part backward_readings
+part backward_readings, white_check
 
 import csv
 import ./curve { full_light, runs_backward }
 import ./fixed
 import ./matrix { Matrix, Primary, units_per_candela }
 import ./profile { Profile }
-import ./reading { Cell, Reading, is_nearest, mean, reading_units_per_candela }
+import ./reading { Cell, Reading, is_nearest, mean, reading_units_per_candela, to_two_places }
 import ./screen { is_linkable, stored_matrix, stored_numbers }
 import ./tags { Channel }
 import ./signature { Signature }
@@ -60,6 +60,7 @@ pub data Calibration {
   matrix: Matrix,
   // Patches that lit several channels, which say nothing about any one of them.
   unused_patches: Int,
+  white_mismatch: WhiteMismatch?,
 }
 
 pub fn calibrate(csv_text: Str) -> Calibration {
@@ -74,6 +75,8 @@ fn calibrate_patches(patches: [Patch]) -> Calibration {
     }
   }
 
+  claim if succeeds { is_white_mismatch(result.white_mismatch, patches) }
+
   red = Ramp(patches, :red)
   green = Ramp(patches, :green)
   blue = Ramp(patches, :blue)
@@ -81,6 +84,7 @@ fn calibrate_patches(patches: [Patch]) -> Calibration {
     curves: [red.samples(), green.samples(), blue.samples()],
     matrix: Matrix { red: red.primary, green: green.primary, blue: blue.primary },
     unused_patches: patches.count(patch => patch.lit_count() > 1),
+    white_mismatch: find_white_mismatch(patches),
   }
 }
 
@@ -186,7 +190,10 @@ spec fn has_step(steps: [Step], patches: [Patch], channel: Channel, level: Level
 }
 
 fn mean_reading(patches: [Patch], channel: Channel, level: Level) -> Reading? {
-  repeats = patches.filter(patch => patch.shows_only(channel, level))
+  mean_of(patches.filter(patch => patch.shows_only(channel, level)))
+}
+
+fn mean_of(repeats: [Patch]) -> Reading? {
   if repeats.is_empty() { return none }
   Reading {
     x: mean(repeats.map(patch => patch.x.units)),

@@ -30,6 +30,14 @@ pub Cell is FromText {
   }
 }
 
+type Hundredths = Decimal(2)
+
+// Gives an amount of light in cd/m², as a message shows it.
+pub fn to_two_places(units: Int) -> Text {
+  hundredths = units.mul_div(100, reading_units_per_candela, :half_up) else never
+  Hundredths.units(hundredths).text()
+}
+
 pub fn mean(repeats: [Units]) -> Units {
   require repeats.size > 0
   claim is_nearest(result, repeats.sum(), repeats.size)
@@ -52,3 +60,5 @@ expect Cell.read("-1.26e-11") == Cell { units: -13 }
 expect Cell.read("1000000") is not none
 expect Cell.read("1000000.001") is none
 expect mean([max_units; 10]) == max_units
+expect to_two_places(-4_999_999_999) == "0.00"
+expect to_two_places(-5_000_000_000) == "-0.01"
