@@ -89,10 +89,10 @@ pub fn Change.apply(self, file: [u8]) -> List<u8> {
 
 spec fn Change.is_valid_for(self, saved: Profile) -> Bool {
   match self {
-    :calibrate(calibration, name) => saved.has_room(
-      5,
-      calibration.byte_count() + (name?.size else 0),
-    ) and (calibration.is_linkable() or not is_linkable(saved))
+    :calibrate(calibration, name) => {
+      size = calibration.byte_count() + (name?.size else 0)
+      saved.has_room(5, size) and (calibration.is_linkable() or not is_linkable(saved))
+    }
     :set(_, bytes) => saved.has_room(1, bytes.size)
     :remove(signature) => saved.get(signature) is not none
   }

@@ -171,6 +171,7 @@ fn Ramp.new(patches: [Patch], channel: Channel) -> Ramp {
 
   var steps = List<Step>()
   for level in 1..full_level + 1 {
+    // Each level so far that was measured has its step.
     invariant every done in 1..level { has_step(steps, patches, channel, done) }
     invariant every step in steps { 0 < step.level < level }
 
