@@ -38,8 +38,9 @@ None.
 - A file that arrives while `link` runs is judged like one that was there before. If a build and a
   table are saved at the same moment, `link` stops with "it's busy".
 - A table that's sent to standard output or error goes wherever the shell redirected that, unless
-  it's a profile. Those streams are known by their names in /dev, /dev/fd and /proc/self/fd, or a
-  symbolic link straight to one. By any other name, as in `-o log >> log`, it's an ordinary file.
+  it's a profile. So `>> log` adds to a file, and `1<> log` writes over its start. Those streams are
+  known by their names in /dev, /dev/fd and /proc/self/fd, or a symbolic link straight to one. By any
+  other name, as in `-o log >> log`, it's an ordinary file.
 - A flat stretch in a curve isn't backward. There a link changes the signal as little as it can.
 - Each channel is clipped by itself. Any clipping counts, however slight, and an entry counts once.
 - The report rounds colors to 8 bits, though the table has 16.
