@@ -1,7 +1,12 @@
 # Notes
 
 ## Open questions about the spec
-None.
+- Should `align` follow a symbolic link that leads out of its folder? `link` follows one, since the
+  command line names it. For now `align` refuses it, with 1, since following it would mean letting
+  the program write anywhere.
+- What's the reach of a screen that needs none of any channel, or less than none, for the shared
+  white? Only a matrix with a negative luminance does, and only with `--vivid`. For now it has no
+  reach, and its line says "this screen sets no limit on white".
 
 ## What must always hold
 1. Editing one tag never changes another, even one that shared its bytes.
@@ -9,12 +14,15 @@ None.
 3. A curve that runs backward, or a matrix that can't be inverted, blocks linking.
 4. Every table entry that was clipped to the screen's range is counted in the report.
 5. A sampled color that the report doesn't list looks the same on both screens: by their profiles,
-   each of X, Y and Z on the second is within 0.1% of the first's, or within 0.01 cd/m².
+   each of X, Y and Z on the second is within 0.1% of the first's, or within 0.01 cd/m². For `align`,
+   the first is the shared screen, and this rule and the one before hold for each real one.
 6. A command that's refused or interrupted never costs me a profile.
 7. Apart from the last moment of its save, a table never replaces a file that isn't empty or one of
    monlink's own tables.
 8. A build never turns a profile that can be linked into one that can't.
 9. A measured white that's more than 5% off is never saved without a warning.
+10. If every curve starts at 0, `align` without `--vivid` clips nothing on any screen.
+11. An `align` that's refused for what it was given changes no file.
 
 ## Other rules
 - `build` over an existing profile replaces its curves and matrix, and its name if one is given. It
@@ -49,3 +57,12 @@ None.
 - A tag that's set to the same bytes as another shares its block. An edit keeps the order of the
   tags, and any bytes that no tag pointed at, but offsets may move.
 - A file that lists a tag twice, is cut short, has extra bytes or has another version is refused.
+- `align` looks for what exits with 2 first. Then it refuses, in turn, profiles that are damaged or
+  can't be linked, colors that can't be shared, a white that can't be, and places that are taken.
+  It names every profile or table that has the first of those problems.
+- A reach, and the shared white, are printed without commas, as `--white` takes them.
+- Two tables are one file if they have the same name, or if symbolic or hard links join them.
+- A table's place is also taken by a folder, a pipe, a device, a file that I may not write, or a
+  symbolic link that can't be followed inside the folder.
+- `align` prints its report once every table is saved, so a run that fails while saving prints none.
+  If standard output is redirected to one of the tables, the report goes to standard error.
