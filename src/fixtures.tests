@@ -2,6 +2,7 @@
 import ./fixed
 import ./matrix { Matrix }
 import ./profile { Profile }
+import ./screen { Screen }
 import ./tags { Channel }
 
 pub const straight: List<i32> = [0, 100_000_000]
@@ -22,4 +23,8 @@ pub fn profile_of(matrix: Matrix, samples: [i32] = straight) -> Profile {
   for channel in Channel.all { profile.set(tags.curve(channel), fixed.encode(samples)) }
   profile.set(tags.matrix, fixed.encode(matrix.numbers()))
   profile
+}
+
+pub fn screen_of(matrix: Matrix, samples: [i32] = straight) -> Screen {
+  Screen.from_profile(profile_of(matrix, samples))
 }

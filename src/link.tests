@@ -1,9 +1,5 @@
-import ./fixtures { cliff, diagonal, profile_of, straight }
+import ./fixtures { cliff, diagonal, screen_of }
 import ./matrix { Matrix }
-
-fn screen_of(matrix: Matrix, samples: [i32] = straight) -> Screen {
-  Screen.from_profile(profile_of(matrix, samples))
-}
 
 fn table_of(take source: Screen, take target: Screen, steps: Int) -> Table {
   Table(Link { source, target }, Grid { steps })
