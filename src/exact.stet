@@ -1,7 +1,8 @@
 // Colors and amounts of light as fractions of any size. A shared screen is never rounded, so its
 // numbers outgrow those of the matrix module.
 import big { Integer }
-import ./matrix { Color }
+import ./curve { Light }
+import ./matrix { Amount, Color, Matrix, Primary }
 
 // For claims: a color whose X, Y and Z are each to be divided by the divisor.
 pub spec data ExactColor { xyz: [Int; 3], divisor: Int }
@@ -22,4 +23,103 @@ pub fn FineColor.new(take xyz: [Integer; 3], divisor: i128) -> FineColor {
 
 pub spec fn FineColor.exact(self) -> ExactColor {
   ExactColor { xyz: [@xyz[0].value(), @xyz[1].value(), @xyz[2].value()], divisor: @divisor.value() }
+}
+
+// For claims: an amount of one channel's light, in a Light's units.
+pub spec data ExactAmount { numerator: Int, denominator: Int }
+
+pub spec fn of_amount(amount: Amount) -> ExactAmount {
+  ExactAmount { numerator: amount.numerator, denominator: amount.denominator }
+}
+
+// An Amount of any size.
+pub type FineAmount { pub readonly numerator: Integer, pub readonly denominator: Integer }
+  claim @denominator.value() > 0
+
+pub spec fn FineAmount.exact(self) -> ExactAmount {
+  ExactAmount { numerator: @numerator.value(), denominator: @denominator.value() }
+}
+
+// Returns the amounts of red, green and blue light that make this color, as `Matrix.unmix` does.
+pub fn FineColor.unmix(self, matrix: Matrix) -> [FineAmount; 3] {
+  proved require not matrix.is_singular()
+  claim every channel in 0..3 {
+    result[channel].exact() == amount_for(@exact(), matrix, channel)
+  }
+
+  denominator = @divisor.mul(Integer.from_i128(matrix.determinant()))
+  [
+    ratio(@triple_product(matrix.green, matrix.blue), denominator),
+    ratio(@triple_product(matrix.blue, matrix.red), denominator),
+    ratio(@triple_product(matrix.red, matrix.green), denominator),
+  ]
+}
+
+fn FineColor.triple_product(self, b: Primary, c: Primary) -> Integer {
+  claim result.value() == triple(@exact().xyz, b, c)
+
+  x = @xyz[0].mul_int(Int(b[1]) * c[2] - Int(b[2]) * c[1])
+  y = @xyz[1].mul_int(Int(b[2]) * c[0] - Int(b[0]) * c[2])
+  z = @xyz[2].mul_int(Int(b[0]) * c[1] - Int(b[1]) * c[0])
+  x.add(y).add(z)
+}
+
+fn ratio(take numerator: Integer, denominator: Integer) -> FineAmount {
+  proved require denominator.value() != 0
+
+  FineAmount {
+    numerator: if denominator.negative { numerator.neg() } else { numerator },
+    denominator: denominator.abs(),
+  }
+}
+
+pub fn to_float(numerator: Integer, denominator: Integer) -> F64 {
+  numerator.divide_to_float(denominator) else panic("an amount of light fits in a float")
+}
+
+// The light that a color needs of one of a matrix's channels, by Cramer's rule.
+pub spec fn amount_for(color: ExactColor, matrix: Matrix, channel: Int) -> ExactAmount {
+  (r, g, b) = (matrix.red, matrix.green, matrix.blue)
+  determinant = triple([r[0], r[1], r[2]], g, b)
+  top = match channel {
+    0 => triple(color.xyz, g, b)
+    1 => triple(color.xyz, b, r)
+    else => triple(color.xyz, r, g)
+  }
+
+  ExactAmount {
+    numerator: if determinant < 0 { -top } else { top },
+    denominator: color.divisor * max(determinant, -determinant),
+  }
+}
+
+spec fn triple(a: [Int; 3], b: Primary, c: Primary) -> Int {
+  a[0] * (b[1] * c[2] - b[2] * c[1])
+    + a[1] * (b[2] * c[0] - b[0] * c[2])
+    + a[2] * (b[0] * c[1] - b[1] * c[0])
+}
+
+// Those amounts of red, green and blue add up to exactly the color.
+pub proof fn amounts_make_the_color(color: ExactColor, matrix: Matrix) {
+  require not matrix.is_singular(), color.divisor > 0
+  claim {
+    r = amount_for(color, matrix, 0)
+    g = amount_for(color, matrix, 1)
+    b = amount_for(color, matrix, 2)
+    r.denominator > 0 and r.denominator == g.denominator == b.denominator and every axis in 0..3 {
+      mixed = r.numerator * matrix.red[axis]
+        + g.numerator * matrix.green[axis]
+        + b.numerator * matrix.blue[axis]
+      mixed * color.divisor == color.xyz[axis] * r.denominator
+    }
+  }
+}
+
+pub proof fn mixed_color_needs_its_lights(color: ExactColor, matrix: Matrix, lights: [Light; 3]) {
+  require not matrix.is_singular(), color.divisor > 0
+  require every axis in 0..3 { matrix.mix(lights)[axis] * color.divisor == color.xyz[axis] }
+  claim every channel in 0..3 {
+    amount = amount_for(color, matrix, channel)
+    amount.denominator > 0 and amount.numerator == lights[channel] * amount.denominator
+  }
 }

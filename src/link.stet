@@ -1,11 +1,13 @@
 // Links two screens: finds the signals that make the target show what the source shows.
 import ./curve { Curve, Drive, Light, light_stays_in_range }
+import ./exact { ExactAmount, amount_for }
 import ./grid { Grid }
 import ./likeness { looks_same }
-import ./matrix { Amount, unmixing_undoes_mixing }
+import ./need { Need, is_in_range, rounded }
 import ./screen { Screen, Signal }
+import ./source { Source }
 
-pub data Link { source: Screen, target: Screen }
+pub data Link { source: Source, target: Screen }
 
 pub type Table {
   pub readonly link: Link,
@@ -59,19 +61,10 @@ pub fn Table.new(take link: Link, grid: Grid) -> Table {
 }
 
 // Returns the light that each of the target's channels needs, to match the source's color.
-pub fn Link.needs(self, signal: Signal) -> [Amount; 3] {
-  claim @target.matrix.makes(result, @source.color_of(signal))
+pub fn Link.needs(self, signal: Signal) -> [Need; 3] {
+  claim every channel in 0..3 { result[channel].exact() == @need(signal, channel) }
 
-  @target.matrix.unmix(@source.color_of(signal))
-}
-
-// Where an amount of light stands against a channel's range.
-pub type Fit = below | within | above
-
-pub fn fit(amount: Amount, curve: Curve) -> Fit {
-  if amount.numerator < amount.denominator * curve.darkest() { return :below }
-  if amount.numerator > amount.denominator * curve.brightest() { return :above }
-  :within
+  @source.needs(signal, @target.matrix)
 }
 
 data Correction { signal: Signal, outcome: Outcome }
@@ -90,29 +83,22 @@ fn Link.correct(self, signal: Signal) -> Correction {
     best_drive(curves[1], needs[1], signal[1]),
     best_drive(curves[2], needs[2], signal[2]),
   ]
-  is_clipped = [0, 1, 2].any(channel => fit(needs[channel], curves[channel]) is not :within)
+  is_clipped = [0, 1, 2].any(channel => needs[channel].fit(curves[channel]) is not :within)
   if is_clipped { return Correction { signal: corrected, outcome: :clipped } }
 
-  is_match = likeness.is_match(@source.color_of(signal), @target.color_of(corrected))
+  is_match = @source.is_match(signal, @target.color_of(corrected))
   Correction { signal: corrected, outcome: if is_match { :matched } else { :missed } }
 }
 
-fn best_drive(curve: Curve, amount: Amount, uncorrected: Drive) -> Drive {
-  claim curve.is_nearest(result, rounded(amount))
+fn best_drive(curve: Curve, needed: Need, uncorrected: Drive) -> Drive {
+  claim curve.is_nearest(result, rounded(needed.exact()))
 
   proof light_stays_in_range(curve)
-  curve.drive_for(clip(amount, curve), uncorrected)
+  curve.drive_for(needed.clip(curve), uncorrected)
 }
 
-// Returns the light in the channel's range that's nearest to the amount.
-fn clip(amount: Amount, curve: Curve) -> Light {
-  claim result == max(curve.darkest(), min(rounded(amount), curve.brightest()))
-
-  match fit(amount, curve) {
-    :below => curve.darkest()
-    :above => curve.brightest()
-    :within => Light((2 * amount.numerator + amount.denominator) / (2 * amount.denominator))
-  }
+pub spec fn Link.need(self, signal: Signal, channel: Int) -> ExactAmount {
+  amount_for(@source.exact_color(signal), @target.matrix, channel)
 }
 
 // The positions of the sampled colors that are outside the target's range.
@@ -128,19 +114,13 @@ pub spec fn Link.between_steps(self, grid: Grid, entries: [Signal]) -> List<Int>
 // Each channel of the target can give the light that's needed of it.
 spec fn Link.can_show(self, signal: Signal) -> Bool {
   opaque
-  every channel in 0..3 {
-    is_in_range(@needs(signal)[channel], @target.curves[channel])
-  }
-}
-
-spec fn is_in_range(amount: Amount, curve: Curve) -> Bool {
-  curve.darkest() * amount.denominator <= amount.numerator <= curve.brightest() * amount.denominator
+  every channel in 0..3 { is_in_range(@need(signal, channel), @target.curves[channel]) }
 }
 
 // The target, when it's sent the corrected signal, looks the same as the source.
 spec fn Link.agrees(self, signal: Signal, corrected: Signal) -> Bool {
   opaque
-  looks_same(@source.color_of(signal), @target.color_of(corrected))
+  looks_same(@source.exact_color(signal), @target.color_of(corrected))
 }
 
 // The color at this position is in range, but its entry doesn't make the screens agree.
@@ -154,26 +134,33 @@ spec fn Link.misses(self, grid: Grid, entries: [Signal], index: Size) -> Bool {
 spec fn Link.is_best(self, signal: Signal, corrected: Signal) -> Bool {
   opaque
   every channel in 0..3 {
-    @target.curves[channel].is_nearest(corrected[channel], rounded(@needs(signal)[channel]))
+    @target.curves[channel].is_nearest(corrected[channel], rounded(@need(signal, channel)))
   }
 }
 
-// The nearest whole number, with halves going up.
-spec fn rounded(amount: Amount) -> Int {
-  (top, bottom) = (2 * amount.numerator + amount.denominator, 2 * amount.denominator)
-  if top % bottom < 0 { top / bottom - 1 } else { top / bottom }
+// The target shows exactly the source's color for the signal, when it's sent the other one.
+spec fn Link.is_exact(self, signal: Signal, sent: Signal) -> Bool {
+  wanted = @source.exact_color(signal)
+  every axis in 0..3 {
+    @target.color_of(sent)[axis] * wanted.divisor == wanted.xyz[axis]
+  }
 }
 
 // There are no false alarms: if any signal makes the target show a color, that color isn't listed.
 pub proof fn a_matching_color_is_never_clipped(link: Link, signal: Signal, matching: Signal) {
-  require link.target.color_of(matching) == link.source.color_of(signal)
+  require link.is_exact(signal, matching)
   claim link.can_show(signal)
 
   lights = link.target.lights(matching)
-  unmixing_undoes_mixing(link.target.matrix, lights)
-  needs = link.needs(signal)
-  prove every channel in 0..3 { is_in_range(needs[channel], link.target.curves[channel]) } by {
-    whole_amount_is_in_range(needs[channel], link.target.curves[channel], lights[channel])
+  exact.mixed_color_needs_its_lights(link.source.exact_color(signal), link.target.matrix, lights)
+  prove every channel in 0..3 {
+    is_in_range(link.need(signal, channel), link.target.curves[channel])
+  } by {
+    whole_amount_is_in_range(
+      link.need(signal, channel),
+      link.target.curves[channel],
+      lights[channel],
+    )
   }
 }
 
@@ -184,19 +171,18 @@ pub proof fn a_matching_color_is_never_missed(
   matching: Signal,
   entry: Signal,
 ) {
-  require link.target.color_of(matching) == link.source.color_of(signal)
+  require link.is_exact(signal, matching)
   require link.is_best(signal, entry)
-  claim link.target.color_of(entry) == link.source.color_of(signal)
+  claim link.is_exact(signal, entry)
   claim link.agrees(signal, entry)
 
   lights = link.target.lights(matching)
-  unmixing_undoes_mixing(link.target.matrix, lights)
-  needs = link.needs(signal)
+  exact.mixed_color_needs_its_lights(link.source.exact_color(signal), link.target.matrix, lights)
   prove every channel in 0..3 {
     link.target.curves[channel].light(entry[channel]) == lights[channel]
   } by {
     whole_amount_is_met(
-      needs[channel],
+      link.need(signal, channel),
       link.target.curves[channel],
       matching[channel],
       entry[channel],
@@ -204,14 +190,14 @@ pub proof fn a_matching_color_is_never_missed(
   }
 }
 
-proof fn whole_amount_is_met(amount: Amount, curve: Curve, exact: Drive, nearest: Drive) {
-  require amount.numerator == curve.light(exact) * amount.denominator
+proof fn whole_amount_is_met(amount: ExactAmount, curve: Curve, matching: Drive, nearest: Drive) {
+  require amount.denominator > 0, amount.numerator == curve.light(matching) * amount.denominator
   require curve.is_nearest(nearest, rounded(amount))
-  claim curve.light(nearest) == curve.light(exact)
+  claim curve.light(nearest) == curve.light(matching)
 }
 
-proof fn whole_amount_is_in_range(amount: Amount, curve: Curve, light: Light) {
-  require amount.numerator == light * amount.denominator
+proof fn whole_amount_is_in_range(amount: ExactAmount, curve: Curve, light: Light) {
+  require amount.denominator > 0, amount.numerator == light * amount.denominator
   require curve.darkest() <= light <= curve.brightest()
   claim is_in_range(amount, curve)
 }

@@ -1,8 +1,11 @@
+import big { Integer }
 import ./fixtures { cliff, diagonal, screen_of }
 import ./matrix { Matrix }
+import ./report
+import ./shared_screen { SharedScreen }
 
 fn table_of(take source: Screen, take target: Screen, steps: Int) -> Table {
-  Table(Link { source, target }, Grid { steps })
+  Table(Link { source: :real(source), target }, Grid { steps })
 }
 
 test "a brighter target is turned down, and nothing is clipped" {
@@ -101,4 +104,49 @@ fn ordinary_screen(white: i32) -> Screen {
 test "ordinary screens miss no color, however far apart their brightness is" {
   table = table_of(ordinary_screen(each(1, 10, 100)), ordinary_screen(each(100, 1000, 10_000)), 9)
   expect table.clipped.is_empty() and table.missed.is_empty()
+}
+
+fn shared_table(first: Screen, white: Int, take target: Screen, steps: Int) -> Table {
+  shared = SharedScreen.of(first, [0; 3], Integer.from_int(white)) else panic("it has a white")
+  Table(Link { source: :shared(shared), target }, Grid { steps })
+}
+
+fn listed(table: Table) -> List<Text> {
+  table.clipped.map(index => report.clipped_line(table, index))
+    + table.missed.map(index => report.missed_line(table, index))
+}
+
+test "a shared screen that's the same as a real one gets the same table" (
+  from: [i16; 9],
+  to: Matrix,
+  white: u8,
+) {
+  // Blue's luminance makes up the white, and the shared screen has to be scaled back to it.
+  var numbers = from.map(number => 1000 * i32(number))
+  numbers[7] = 100_000 * (i32(white) + 1) - numbers[1] - numbers[4]
+  matrix = Matrix.from_numbers(numbers) else panic("there are nine")
+  brighter = Matrix.from_numbers(numbers.map(number => 7 * number)) else panic("there are nine")
+  if not matrix.is_invertible() or not to.is_invertible() { return }
+  samples: List<i32> = [0, 20_000_000, 100_000_000]
+  for target in [screen_of(to), screen_of(brighter), screen_of(matrix, samples)] {
+    real = table_of(screen_of(matrix, samples), target, 3)
+    shared = shared_table(screen_of(brighter, samples), Int(white) + 1, target, 3)
+    expect shared.entries == real.entries
+    expect shared.clipped == real.clipped and shared.missed == real.missed
+  }
+}
+
+test "a shared screen isn't rounded to a matrix's units" {
+  // The shared red's X is a third of a unit more than the target has.
+  first = screen_of(diagonal(2_000_000_002, 300_000, 3))
+  table = shared_table(first, 1, screen_of(diagonal(666_666_667, 100_000, 1)), 2)
+  expect table.clipped == [1, 3, 5, 7]
+  expect listed(table).first() == "#ff0000  #ff0000  red <0.01% over"
+}
+
+test "a shared color that the target's curve jumps over is listed" {
+  target = screen_of(diagonal(10_000_000, 10_000_000, 10_000_000), cliff())
+  table = shared_table(screen_of(diagonal(3, 3, 3)), 25, target, 2)
+  expect table.clipped.is_empty() and table.missed.size == 7
+  expect listed(table)[2] == "#ffff00  #7f7f00  X 25.00 low, Y 25.00 low"
 }

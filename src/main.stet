@@ -109,7 +109,8 @@ fn link_screens(first: cli.File, second: cli.File, options: Linking) {
   claim before storage.save_table(out, table) {
     out == options.out
       and table.grid.steps == options.grid
-      and was_read_from(first, table.link.source)
+      and table.link.source is :real(source)
+      and was_read_from(first, source)
       and was_read_from(second, table.link.target)
   }
 
@@ -168,7 +169,9 @@ spec fn was_read_from(file: cli.File, linked: Screen) -> Bool {
 // If the link is blocked, this fails with every fault of both profiles.
 fn read_link(first: cli.File, second: cli.File) -> Link {
   claim if succeeds {
-    was_read_from(first, result.source) and was_read_from(second, result.target)
+    result.source is :real(linked)
+      and was_read_from(first, linked)
+      and was_read_from(second, result.target)
   }
 
   // Only a fault in a profile, or one that can't be read, blocks a link.
@@ -179,7 +182,10 @@ fn read_link(first: cli.File, second: cli.File) -> Link {
 
   source = storage.read_profile(first)
   target = storage.read_profile(second)
-  (Link { source: Screen.from_profile(source), target: Screen.from_profile(target) }) catch _ {
+  (Link {
+    source: :real(Screen.from_profile(source)),
+    target: Screen.from_profile(target),
+  }) catch _ {
     messages = link_blockers(first, source) + link_blockers(second, target)
     fail Failure { cause: :refused, messages }
   }

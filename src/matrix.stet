@@ -41,7 +41,9 @@ pub spec fn Matrix.is_singular(self) -> Bool {
   falling == rising
 }
 
-fn Matrix.determinant(self) -> i128 { triple_product([@red[0], @red[1], @red[2]], @green, @blue) }
+pub fn Matrix.determinant(self) -> i128 {
+  triple_product([@red[0], @red[1], @red[2]], @green, @blue)
+}
 
 fn triple_product(a: Color, b: Primary, c: Primary) -> i128 {
   i128(a[0]) * (i128(b[1]) * c[2] - i128(b[2]) * c[1])

@@ -2,8 +2,8 @@
 import codec
 import ./curve { Curve, full_light }
 import ./likeness { candela }
-import ./link { Table, fit }
-import ./matrix { Amount }
+import ./link { Table }
+import ./need { Need }
 import ./screen { Signal }
 import ./tags { Channel }
 
@@ -74,10 +74,10 @@ pub fn clipped_line(table: Table, index: Size) -> Text {
   "{hex_color(signal)}  {hex_color(table.entries[index])}  {reasons.join(", ")}"
 }
 
-// Says how far an amount is outside a channel's range, or returns none if it's inside.
-fn excess(amount: Amount, curve: Curve) -> Text? {
-  light = F64(amount.numerator) / F64(amount.denominator)
-  match fit(amount, curve) {
+// Says how far a need is outside a channel's range, or returns none if it's inside.
+fn excess(needed: Need, curve: Curve) -> Text? {
+  light = needed.to_float()
+  match needed.fit(curve) {
     :below => "{percent(F64(curve.darkest()) - light)} under"
     :above => "{percent(light - F64(curve.brightest()))} over"
     :within => none
@@ -93,12 +93,10 @@ pub fn missed_line(table: Table, index: Size) -> Text {
   require index < table.entries.size
 
   signal = table.grid.signal(index)
-  wanted = table.link.source.color_of(signal)
   shown = table.link.target.color_of(table.entries[index])
   var reasons = List<Text>()
   for axis, name in ["X", "Y", "Z"] {
-    if likeness.is_near(wanted[axis], shown[axis]) { continue }
-    error = F64(shown[axis] - wanted[axis]) / F64(candela)
+    error = (table.link.source.error(signal, shown, axis) else continue) / F64(candela)
     reasons.push("{name} {error.abs().to_fixed(2)} {if error < 0.0 { "low" } else { "high" }}")
   }
 

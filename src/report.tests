@@ -8,7 +8,7 @@ import ./screen { Screen }
 fn table_between(from: Matrix, to: Matrix, steps: Int) -> Table {
   source = Screen.from_profile(profile_of(from))
   target = Screen.from_profile(profile_of(to))
-  Table(Link { source, target }, Grid { steps })
+  Table(Link { source: :real(source), target }, Grid { steps })
 }
 
 // Returns the lines that name a color.
@@ -49,7 +49,7 @@ test "every clipped entry has a line of its own, with a reason" (from: Matrix, t
 test "a color between steps says which of X, Y and Z are off, and how far" {
   source = Screen.from_profile(profile_of(diagonal(2_500_000, 8_000_000, 10_000_000)))
   target = Screen.from_profile(profile_of(diagonal(10_000_000, 10_000_000, 5_000_000), cliff()))
-  table = Table(Link { source, target }, Grid { steps: 2 })
+  table = Table(Link { source: :real(source), target }, Grid { steps: 2 })
   var lines = List<Text>()
   list_missed(table, line => lines.push(line))
   expect lines == [
@@ -65,7 +65,7 @@ test "a color between steps says which of X, Y and Z are off, and how far" {
 test "a color that's only off in Z says so" {
   source = Screen.from_profile(profile_of(diagonal(10_000_000, 10_000_000, 9_900_000)))
   target = Screen.from_profile(profile_of(diagonal(10_000_000, 10_000_000, 10_000_000), cliff()))
-  table = Table(Link { source, target }, Grid { steps: 2 })
+  table = Table(Link { source: :real(source), target }, Grid { steps: 2 })
   expect table.missed == [4, 5, 6, 7]
   expect missed_line(table, 4) == "#0000ff  #0000ff  Z 1.00 high"
 }
@@ -75,7 +75,9 @@ test "a channel is measured against the ends of its own curve on the second scre
   source = Screen.from_profile(profile)
   profile.set(tags.curve(:green), fixed.encode([10_000_000, 80_000_000]))
   profile.set(tags.curve(:blue), fixed.encode([30_000_000, 60_000_000]))
-  lines = listed(Table(Link { source, target: Screen.from_profile(profile) }, Grid { steps: 2 }))
+  lines = listed(
+    Table(Link { source: :real(source), target: Screen.from_profile(profile) }, Grid { steps: 2 })
+  )
   expect lines.first() == "#000000  #000000  green 10.00% under, blue 30.00% under"
   expect lines.last() == "#ffffff  #ffffff  green 20.00% over, blue 40.00% over"
 }

@@ -1,0 +1,69 @@
+// The light that a color needs of one channel, and how that stands against the channel's range.
+import ./curve { Curve, Light }
+import ./exact { ExactAmount, FineAmount }
+import ./matrix { Amount }
+
+// Both are exact. A real screen's colors only need the small kind, which is much quicker.
+pub type Need = small(Amount) | large(FineAmount)
+
+pub spec fn Need.exact(self) -> ExactAmount {
+  match self {
+    :small(amount) => exact.of_amount(amount)
+    :large(amount) => amount.exact()
+  }
+}
+
+pub type Fit = below | within | above
+
+pub fn Need.fit(self, curve: Curve) -> Fit {
+  claim (result is :within) == is_in_range(@exact(), curve)
+
+  if @compare(curve.darkest()) < 0 { return :below }
+  if @compare(curve.brightest()) > 0 { return :above }
+  :within
+}
+
+// Returns -1, 0 or 1, as the need is less than, equal to or more than the light.
+fn Need.compare(self, light: Light) -> Int {
+  claim (result < 0) == (@exact().numerator < light * @exact().denominator)
+  claim (result > 0) == (@exact().numerator > light * @exact().denominator)
+
+  match self {
+    :small(amount) => Int((amount.numerator - amount.denominator * light).sign())
+    :large(amount) => amount.numerator.compare(amount.denominator.mul_int(light))
+  }
+}
+
+// Returns the light in the channel's range that's nearest to the need.
+pub fn Need.clip(self, curve: Curve) -> Light {
+  claim result == max(curve.darkest(), min(rounded(@exact()), curve.brightest()))
+
+  match (@fit(curve), self) {
+    (:below, _) => curve.darkest()
+    (:above, _) => curve.brightest()
+    (:within, :small(amount)) => {
+      Light((2 * amount.numerator + amount.denominator) / (2 * amount.denominator))
+    }
+    (:within, :large(amount)) => {
+      nearest = amount.numerator.div_rounded(amount.denominator, :half_up)?.to_int()
+      Light(nearest else panic("a light that's in range is an Int"))
+    }
+  }
+}
+
+pub fn Need.to_float(self) -> F64 {
+  match self {
+    :small(amount) => F64(amount.numerator) / F64(amount.denominator)
+    :large(amount) => exact.to_float(amount.numerator, amount.denominator)
+  }
+}
+
+pub spec fn is_in_range(amount: ExactAmount, curve: Curve) -> Bool {
+  curve.darkest() * amount.denominator <= amount.numerator <= curve.brightest() * amount.denominator
+}
+
+// The nearest whole number, with halves going up.
+pub spec fn rounded(amount: ExactAmount) -> Int {
+  (top, bottom) = (2 * amount.numerator + amount.denominator, 2 * amount.denominator)
+  if top % bottom < 0 { top / bottom - 1 } else { top / bottom }
+}
