@@ -35,6 +35,10 @@ pub fn SharedScreen.of(first: Screen, shares: [Share; 3], white: White) -> Share
   SharedScreen { first, shares, white }
 }
 
+pub fn SharedScreen.with_white(self, white: White) -> SharedScreen {
+  SharedScreen { ..self, white }
+}
+
 pub fn SharedScreen.color_of(self, signal: Signal) -> FineColor {
   claim result.exact() == @exact_color(signal)
 
