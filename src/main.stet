@@ -107,7 +107,7 @@ fn change_profile(file: cli.File, change: Change) {
 fn link_screens(first: cli.File, second: cli.File, options: Linking) {
   // A table is only saved if both profiles can be linked, and it's from the first to the second.
   claim before storage.save_table(out, table) {
-    out == options.out
+    out.path == options.out.path()
       and table.grid.steps == options.grid
       and table.link.source is :real(source)
       and was_read_from(first, source)
@@ -121,8 +121,9 @@ fn link_screens(first: cli.File, second: cli.File, options: Linking) {
   }
 
   table = Table(read_link(first, second), Grid { steps: options.grid })
-  is_output_taken = storage.is_standard_output(options.out)
-  storage.save_table(options.out, table)
+  place = storage.place_of(options.out)
+  is_output_taken = storage.is_standard_output(place)
+  storage.save_table(place, table)
   if is_output_taken {
     with Console = ErrorConsole {} { print_report(table, options.summary) }
   } else {

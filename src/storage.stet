@@ -68,21 +68,26 @@ fn old_profile_kept(file: cli.File, blocked: WouldBlock) -> Failure {
   Failure { cause: :refused, messages }
 }
 
+// Where a table is saved, and what a message calls that.
+pub data Place { path: Path, name: Text }
+
+pub fn place_of(file: cli.File) -> Place { Place { path: file.path(), name: file.text() } }
+
 // Saves a table all at once or not at all. It only takes the place of an empty file or another
 // table.
-pub fn save_table(file: cli.File, table: Table) {
+pub fn save_table(place: Place, table: Table) {
   claim never uses files except [files.read, io.save_or_print]
-  claim before io.save_or_print(out, _) { out == some(file.path()) and was_found_free(file) }
+  claim before io.save_or_print(out, _) { out == some(place.path) and was_found_free(place) }
   claim before cube.write(written, _) { written == table }
   claim if succeeds { io.save_or_print returned _ }
 
   {
-    refuse_if_taken(file)
-    io.save_or_print(file.path(), add => {
+    refuse_if_taken(place)
+    io.save_or_print(place.path, add => {
       cube.write(table, add)
 
       // A file may have arrived there since. Failing here leaves it in place.
-      refuse_if_taken(file)
+      refuse_if_taken(place)
     })
   } catch io.Error(e) {
     fail file_error(e)
@@ -91,33 +96,31 @@ pub fn save_table(file: cli.File, table: Table) {
 
 // At the latest look, there was nothing to lose there: no bytes, one of monlink's tables, or a
 // stream that doesn't lead to a profile.
-spec fn was_found_free(file: cli.File) -> Bool {
-  last first_bytes(file.path()) returned start
+spec fn was_found_free(place: Place) -> Bool {
+  last first_bytes(place.path) returned start
     and not profile_format.has_magic(start)
     and (start.is_empty()
       or start.starts_with("# Made by monlink.")
-      or is_stream(file) returned true)
+      or is_stream(place) returned true)
 }
 
 // Whether saving here would mix with what's printed, or replace it. A terminal can show both.
-pub fn is_standard_output(file: cli.File) -> Bool {
+pub fn is_standard_output(place: Place) -> Bool {
   {
-    io.stat(file.path())?.kind != some(:char_device) and io.is_same_file(file.path(), "/dev/stdout")
+    io.stat(place.path)?.kind != some(:char_device) and io.is_same_file(place.path, "/dev/stdout")
   } catch io.Error(e) {
     fail file_error(e)
   }
 }
 
-fn refuse_if_taken(file: cli.File) {
-  start = first_bytes(file.path())
+fn refuse_if_taken(place: Place) {
+  start = first_bytes(place.path)
   if profile_format.has_magic(start) {
-    fail refusal("{file.text()}: a table can't replace a profile")
+    fail refusal("{place.name}: a table can't replace a profile")
   }
 
-  if start.is_empty() or start.starts_with(cube.mark) or is_stream(file) { return }
-  fail refusal(
-    "{file.text()}: a table can only replace an empty file, or a table that monlink made"
-  )
+  if start.is_empty() or start.starts_with(cube.mark) or is_stream(place) { return }
+  fail refusal("{place.name}: a table can only replace an empty file, or a table that monlink made")
 }
 
 // Returns enough of a file to tell what it is, or nothing if there's no regular file.
@@ -135,9 +138,9 @@ const stream_names: List<Text> = [
 
 // A table that's sent to a standard stream replaces nothing, even if that's redirected to a file.
 // This has to go by the name, since `-o log >> log` is the same file, but would replace it.
-fn is_stream(file: cli.File) -> Bool {
-  if stream_names.has(file.text()) { return true }
-  target = file_details.link_target(file.path()) catch io.Error { reason: :invalid, .. } {
+fn is_stream(place: Place) -> Bool {
+  if stream_names.has(place.name) { return true }
+  target = file_details.link_target(place.path) catch io.Error { reason: :invalid, .. } {
     return false  // It isn't a symbolic link.
   }
 
