@@ -26,6 +26,25 @@ pub type CannotAlign =
   | no_luminance
   | too_dim(needed: White, reaches: List<Reach>)
 
+// Returns a line for each screen that's at fault. There's a name for each screen.
+pub fn CannotAlign.messages(self, names: [Text]) -> List<Text> {
+  var lines = List<Text>()
+  for at, name in names {
+    match self {
+      :too_dull(are_short) => if are_short.get(at) == true {
+        lines.push("{name}: this screen can't show the first's colors, even with 100% white added")
+      }
+      :no_luminance => if at == 0 { lines.push("{name}: white has no positive luminance") }
+      :too_dim(needed, reaches) => if reaches.get(at) is some(some(reach))
+          and is_below(reach, needed) {
+        lines.push("{name}: this screen can reach {reach} cd/m², but needs to reach {needed}")
+      }
+    }
+  }
+
+  lines
+}
+
 // With no white, it takes the lowest reach.
 pub fn Alignment.new(screens: [Screen], white: White?, is_vivid: Bool) -> Alignment {
   require screens.size > 0

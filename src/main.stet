@@ -5,6 +5,7 @@ import cli
 import codec
 import io
 import system
+import ./alignment { Alignment }
 import ./changes { Change, NoSuchTag }
 import ./failure { Failure, refusal }
 import ./grid { Grid, Steps }
@@ -13,17 +14,19 @@ import ./link { Link, Table }
 import ./profile { Profile }
 import ./report
 import ./screen { Screen }
+import ./shared_screen { White }
 import ./signature { Signature }
 import ./storage
 import ./tags
 import ./values
 
-// Nothing is written except by these two, and only the link command saves a table.
+// Nothing is written except by these two, and only link and align save a table.
 claim never uses files except [files.read, storage.change_profile, storage.save_table]
-claim never uses storage.save_table except [link_screens]
+claim never uses storage.save_table except [link_screens, align]
 
 // Builds monitor profiles from measurements, and links them into color correction tables.
 type Command =
+  | align(profiles: Profiles, Aligning)  // make screens agree, on what they can all show
   | build(measurements: cli.File, Build)  // make a profile from a CSV file, or recalibrate one
   | inspect(profile: cli.File)  // list a profile's tags, and say whether it can be linked
   | get(profile: cli.File, tag: Signature, Form)  // print a tag's value
@@ -32,6 +35,16 @@ type Command =
   | link(first: cli.File, second: cli.File, Linking)  // make the second screen match the first
 
 type Words = List<Text> where it.size > 0
+
+type Profiles = List<cli.File> where 2 <= it.size <= 8, "needs two to eight profiles"
+
+data Aligning {
+  out: cli.File,     // the folder for the tables, one for each profile
+  white: White?,     // the shared white in cd/m², in place of the brightest that all can reach
+  vivid: Bool,       // add no white to strong colors, though they may be clipped
+  grid: Steps = 17,  // how many steps to sample in each channel
+  summary: Bool,     // count the colors that can't be shown, but don't list them
+}
 
 data Build {
   out: cli.File,  // the profile; if it exists, its other tags are kept
@@ -49,6 +62,7 @@ data Linking {
 }
 
 Command is cli.Cli
+Aligning is cli.Cli { out as "-o --out FOLDER", white as "--white N" }
 Build is cli.Cli { out as "-o --out PROFILE", name as "--name NAME" }
 Linking is cli.Cli { out as "-o --out TABLE" }
 
@@ -131,6 +145,50 @@ fn link_screens(first: cli.File, second: cli.File, options: Linking) {
   }
 }
 
+fn align(files: Profiles, options: Aligning) {
+  names = files.map(file => storage.table_name(file))
+  places = storage.find_places(options.out, names)
+  screens = read_screens(files)
+  aligned = Alignment(screens, options.white, options.vivid) catch e {
+    fail Failure { cause: :refused, messages: e.messages(files.map(file => copy file.text())) }
+  }
+
+  storage.refuse_taken_places(places)
+  is_output_taken = places.any(place => storage.is_standard_output(place))
+
+  // All are made before any is saved, and saved before anything is printed. So a run that's stopped
+  // early, even by `| head`, is unlikely to leave some new and some old.
+  tables = aligned.tables(Grid { steps: options.grid })
+  for at, place in places { storage.save_table(place, tables[at]) }
+  if is_output_taken {
+    with Console = ErrorConsole {} { print_alignment(aligned, names, tables, options.summary) }
+  } else {
+    print_alignment(aligned, names, tables, options.summary)
+  }
+}
+
+// If any profile is damaged or can't be linked, this fails with every fault of each.
+fn read_screens(files: [cli.File]) -> List<Screen> {
+  var screens = List<Screen>()
+  failure.check_each(files.size, at => {
+    saved = storage.read_profile(files[at])
+    screens.push(Screen.from_profile(saved) catch _ {
+      fail Failure { cause: :refused, messages: link_blockers(files[at], saved) }
+    })
+  })
+
+  screens
+}
+
+fn print_alignment(aligned: Alignment, names: [Text], tables: [Table], is_summary: Bool) {
+  Console.print(report.shared_lines(aligned.shared))
+  for at, table in tables {
+    Console.print("")
+    Console.print(report.reach_line(names[at], aligned.reaches[at]))
+    print_report(table, is_summary)
+  }
+}
+
 // Prints on standard error.
 type ErrorConsole {}
 
@@ -203,6 +261,7 @@ fn tell(message: Str) { Log.line("monlink: {system.unquoted_line(message)}") }
 
 fn run(command: Command) {
   match command {
+    :align(files, options) => align(files, options)
     :build(measurements, options) => build(measurements, options)
     :inspect(file) => inspect(file)
     :get(file, signature, form) => get(file, signature, form)

@@ -522,3 +522,128 @@ test "a link and a build that make the same file don't both succeed" with scenar
     check_concurrent(first, second, busy: ["new: it's busy"])
   })
 }
+
+// Runs a test on a machine that has three screens' profiles. The middle one has a weak blue, and
+// the right one a dull red.
+fn with_three(scene: fn()) {
+  scenarios.run(main, autostart: false, () => {
+    for (name, red, green, blue) in [
+      ("left", "41.1,21.1,2.1", "36.1,72.1,12.1", "18.1,7.1,95.1"),
+      ("middle", "65.7,33.7,3.3", "57.7,115.3,19.3", "14.5,5.7,76.1"),
+      ("right", "51.46,29.62,3.22", "43.3,86.5,14.5", "21.7,8.5,114.1"),
+    ] {
+      rows = "0,0,0,0.1,0.1,0.1\n255,0,0,{red}\n0,255,0,{green}\n0,0,255,{blue}\n"
+      write_file("{name}.csv", "red,green,blue,X,Y,Z\n{rows}")
+      expect run_command("build {name}.csv -o {name}.mprf") == CommandResult {}
+    }
+
+    io.make_folders("other") catch e { panic("{e}") }
+    scene()
+  })
+}
+
+const align_three = "align left.mprf middle.mprf right.mprf"
+
+fn names_in(folder: Path) -> List<Text> {
+  io.list_names(folder) catch e { panic("{e}") }
+}
+
+fn three_tables() -> List<Text> {
+  ["left", "middle", "right"].map(name => read_file("{name}.cube") else "")
+}
+
+test "align makes three screens agree, and clips nothing" with scenarios {
+  with_three(() => {
+    expect run_command("{align_three} -o . --grid 2") == CommandResult {
+      stdout: """
+        Shared white: 80 cd/m²
+        White added: red 5.27%, green 0.00%, blue 0.00%
+
+        left.cube: this screen can reach 100 cd/m²
+        Clipped to this screen's range: 0 of 8 sampled colors.
+
+        middle.cube: this screen can reach 80 cd/m²
+        Clipped to this screen's range: 0 of 8 sampled colors.
+
+        right.cube: this screen can reach 120 cd/m²
+        Clipped to this screen's range: 0 of 8 sampled colors.
+
+        """,
+    }
+
+    tables = three_tables()
+    expect tables.map(table => copy table.lines()[9])
+      == ["0.903548 0.903548 0.903548", "0.729732 0.729732 1.000000", "0.831678 0.812512 0.831678"]
+    expect tables[0].lines()[3] == "0.903548 0.231632 0.231632"
+  })
+}
+
+test "a vivid alignment lists and counts what it clips" with scenarios {
+  with_three(() => {
+    expect run_command("{align_three} -o . --grid 2 --vivid") == CommandResult {
+      stdout: """
+        Shared white: 80 cd/m²
+        White added: red 0.00%, green 0.00%, blue 0.00%
+
+        left.cube: this screen can reach 100 cd/m²
+        Clipped to this screen's range: 0 of 8 sampled colors.
+
+        middle.cube: this screen can reach 80 cd/m²
+        Clipped to this screen's range: 0 of 8 sampled colors.
+
+        right.cube: this screen can reach 120 cd/m²
+        color    sent as  out of range, as a share of the channel's full light
+        #ff0000  #d40000  green 3.33% under
+        #ff00ff  #d400d4  green 3.33% under
+
+        Clipped to this screen's range: 2 of 8 sampled colors.
+
+        """,
+    }
+
+    expect three_tables()[2].starts_with("# Made by monlink. Entries clipped: 2 of 8\n")
+    expect not run_command("{align_three} -o . --grid 2 --vivid --summary").stdout.contains("#")
+  })
+}
+
+test "the first profile gives the colors, and --white the brightness" with scenarios {
+  with_three(() => {
+    expect run_command("align right.mprf left.mprf -o . --white 60 --summary") == CommandResult {
+      stdout: """
+        Shared white: 60 cd/m²
+        White added: red 0.00%, green 0.00%, blue 0.00%
+
+        right.cube: this screen can reach 124 cd/m²
+        Clipped to this screen's range: 0 of 4,913 sampled colors.
+
+        left.cube: this screen can reach 98 cd/m²
+        Clipped to this screen's range: 0 of 4,913 sampled colors.
+
+        """,
+    }
+  })
+}
+
+test "a white that's out of reach names each such screen, and changes no table" with scenarios {
+  with_three(() => {
+    expect run_command("{align_three} -o . --grid 2").exit_code == 0
+    before = three_tables()
+    expect run_command("{align_three} -o . --white 81")
+      == refused("middle.mprf: this screen can reach 80 cd/m², but needs to reach 81")
+    expect run_command("{align_three} -o . --white 120").stderr == """
+      monlink: left.mprf: this screen can reach 100 cd/m², but needs to reach 120
+      monlink: middle.mprf: this screen can reach 80 cd/m², but needs to reach 120
+
+      """
+    expect three_tables() == before
+  })
+}
+
+test "if one table's place is taken, none is saved" with scenarios {
+  with_three(() => {
+    write_file("other/right.cube", "TITLE \"Film look\"\n")
+    expect run_command("{align_three} -o other") == not_replaced("other/right.cube")
+    expect names_in("other") == ["right.cube"]
+    expect read_file("other/right.cube") == "TITLE \"Film look\"\n"
+  })
+}

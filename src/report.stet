@@ -1,10 +1,13 @@
-// Says which of a table's colors the second screen can't show.
+// Says which of a table's colors its screen can't show, and what aligned screens share.
 import codec
+import printf
 import ./curve { Curve, full_light }
 import ./likeness { candela }
 import ./link { Table }
 import ./need { Need }
+import ./reach { Reach }
 import ./screen { Signal }
+import ./shared_screen { Share, SharedScreen }
 import ./tags { Channel }
 
 // Passes `print` a line for each clipped entry, under a heading.
@@ -28,7 +31,7 @@ pub fn summary(table: Table) -> Text {
 
   clipped = table.clipped.size.with_commas()
   sampled = table.entries.size.with_commas()
-  "Clipped to the second screen's range: {clipped} of {sampled} sampled colors."
+  "Clipped to {whose(table)} range: {clipped} of {sampled} sampled colors."
 }
 
 pub fn missed_summary(table: Table) -> Text {
@@ -36,18 +39,29 @@ pub fn missed_summary(table: Table) -> Text {
 
   missed = table.missed.size.with_commas()
   sampled = table.entries.size.with_commas()
-  "In range, but between the second screen's steps: {missed} of {sampled} sampled colors."
+  "In range, but between {whose(table)} steps: {missed} of {sampled} sampled colors."
+}
+
+fn whose(table: Table) -> Str {
+  match table.link.source {
+    :real(_) => "the second screen's"
+    :shared(_) => "this screen's"
+  }
 }
 
 // These two lines take their numbers from the screens and the grid, and not from the table's lists.
 spec fn clipped_count_line(table: Table) -> [u8] {
-  "Clipped to the second screen's range: ".bytes
+  "Clipped to ".bytes
+    + whose(table).bytes
+    + " range: ".bytes
     + decimal_with_commas(table.link.out_of_range(table.grid).size)
     + of_all_colors(table)
 }
 
 spec fn missed_count_line(table: Table) -> [u8] {
-  "In range, but between the second screen's steps: ".bytes
+  "In range, but between ".bytes
+    + whose(table).bytes
+    + " steps: ".bytes
     + decimal_with_commas(table.link.between_steps(table.grid, table.entries).size)
     + of_all_colors(table)
 }
@@ -105,4 +119,18 @@ pub fn missed_line(table: Table, index: Size) -> Text {
 
 fn hex_color(signal: Signal) -> Text {
   "#{codec.hex(signal.map(drive => u8((Int(drive) + 128) / 257)))}"
+}
+
+pub fn shared_lines(shared: SharedScreen) -> Text {
+  [red, green, blue] = shared.shares
+  added = "red {share_text(red)}, green {share_text(green)}, blue {share_text(blue)}"
+  "Shared white: {shared.white} cd/m²\nWhite added: {added}"
+}
+
+fn share_text(share: Share) -> Text { "{share / 100}.{(share % 100).zero_pad(2)}%" }
+
+pub fn reach_line(table_name: Str, reach: Reach) -> Text {
+  name = printf.replace_control_chars(table_name)
+  highest = reach else return "{name}: this screen sets no limit on white"
+  "{name}: this screen can reach {highest} cd/m²"
 }

@@ -1,7 +1,10 @@
 // Every file that the program reads or writes goes through here.
+part table_folder
+
 import cli
 import file_details
 import io
+import system
 import ./changes { Change, WouldBlock }
 import ./cube
 import ./failure { Failure, file_error, refusal }
