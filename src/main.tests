@@ -647,3 +647,133 @@ test "if one table's place is taken, none is saved" with scenarios {
     expect read_file("other/right.cube") == "TITLE \"Film look\"\n"
   })
 }
+
+// Runs an align that has to save nothing in the folder `other`, and to print no report.
+fn expect_no_align(command: Str, exit_code: Int, messages: [Text]) {
+  before = names_in("other")
+  stderr = messages.map(message => "monlink: {message}\n").join("")
+  expect run_command(command) == CommandResult { exit_code, stderr }
+  expect names_in("other") == before
+}
+
+test "align names each screen whose colors fall short" with scenarios {
+  with_three(() => {
+    for name in ["middle", "right"] {
+      expect run_command("set {name}.mprf mtrx 35 35 30 36 72 12 18 7 95") == CommandResult {}
+    }
+
+    reason = "this screen can't show the first's colors, even with 100% white added"
+    expect_no_align("{align_three} -o other", 1, ["middle.mprf: {reason}", "right.mprf: {reason}"])
+  })
+}
+
+test "align refuses a reach below 1, and a white with no luminance" with scenarios {
+  with_three(() => {
+    expect run_command("set right.mprf gcrv 0 0.001") == CommandResult {}
+    too_dim = "right.mprf: this screen can reach 0 cd/m², but needs to reach 1"
+    expect_no_align("{align_three} -o other", 1, [too_dim])
+    expect run_command("set left.mprf mtrx 1 0 0 0 -1 0 0 0 1") == CommandResult {}
+    no_white = "left.mprf: white has no positive luminance"
+    expect_no_align("{align_three} -o other --vivid", 1, [no_white])
+  })
+}
+
+test "align gives every fault of each profile, even after a damaged one" with scenarios {
+  with_three(() => {
+    expect run_command("remove left.mprf mtrx").exit_code == 0
+    expect run_command("set left.mprf rcrv 1 0").exit_code == 0
+    expect run_command("remove right.mprf bcrv").exit_code == 0
+    expect_no_align("align left.mprf left.csv middle.mprf right.mprf -o other", 1, [
+      "left.mprf can't be linked: curve rcrv runs backward at sample 2 of 2",
+      "left.mprf can't be linked: tag mtrx is missing",
+      "left.csv: it isn't a profile",
+      "right.mprf can't be linked: tag bcrv is missing",
+    ])
+  })
+}
+
+test "a missing folder or profile, or a name that's used twice, exits with 2" with scenarios {
+  (arguments, message) = each(
+    ("right.mprf -o gone", "gone: no such file or folder"),
+    ("right.mprf -o right.csv", "right.csv: it isn't a folder"),
+    ("gone.mprf -o other", "gone.mprf: no such file or folder"),
+    ("left -o other", "two tables would be one file: other/left.cube and other/left.cube"),
+  )
+  with_three(() => {
+    write_file("left", read_file_bytes("right.mprf") else [])
+
+    // This comes before the refusal of left.csv.
+    expect_no_align("align left.csv left.mprf {arguments}", 2, [message])
+  })
+}
+
+test "align takes two to eight profiles, and a white from 1" with scenarios {
+  with_three(() => {
+    names = List.filled_by(9, at => "p{at}")
+    for name in names { write_file(name, read_file_bytes("left.mprf") else []) }
+    for wrong in ["p0", names.join(" "), "p0 p1 --white 0", "p0 p1 --white 1.5", "p0 p1 --grid 1"] {
+      result = run_command("align {wrong} -o other")
+      expect result.exit_code == 2 and result.stdout.is_empty()
+    }
+
+    expect run_command("align p0 p1 -o other --white {"9".repeat(30)}").exit_code == 1
+    expect names_in("other").is_empty()
+    expect run_command("align {names[..8].join(" ")} -o other --grid 2").exit_code == 0
+    expect names_in("other") == names[..8].map(name => "{name}.cube")
+    expect read_file("other/p7.cube") == unchanging_table
+  })
+}
+
+test "a table has its profile's file name, with .cube for a final .mprf" with scenarios {
+  (profile, table) = each(
+    ("other/a.mprf", "a.cube"),
+    ("a.mprf.mprf", "a.mprf.cube"),
+    ("a.mprf.old", "a.mprf.old.cube"),
+    ("a.MPRF", "a.MPRF.cube"),
+    (".mprf", ".cube"),
+  )
+  with_three(() => {
+    write_file(profile, read_file_bytes("left.mprf") else [])
+    result = run_command("align left.mprf {profile} -o . --grid 2")
+    expect result.stdout.contains("\n\n{table}: this screen can reach 100 cd/m²\n")
+    expect read_file(table) == unchanging_table
+  })
+}
+
+test "align counts what's between a screen's steps, and says if it has no reach" with scenarios {
+  with_three(() => {
+    matrix = diagonal(10_000_000, 10_000_000, 10_000_000)
+    write_file("cliff", profile_format.encode(profile_of(matrix, cliff()) catch e { panic("{e}") }))
+    expect run_command("set right.mprf mtrx -1 0 0 0 -1 0 0 0 -1") == CommandResult {}
+    result = run_command("align cliff right.mprf -o . --grid 2 --white 30 --vivid --summary")
+    expect result.stdout.lines()[3..] == [
+      "cliff.cube: this screen can reach 100 cd/m²",
+      "Clipped to this screen's range: 0 of 8 sampled colors.",
+      "In range, but between this screen's steps: 7 of 8 sampled colors.",
+      "",
+      "right.cube: this screen sets no limit on white",
+      "Clipped to this screen's range: 7 of 8 sampled colors.",
+    ]
+  })
+}
+
+test "whatever fails, each of align's tables is the old one or the new one" with scenarios {
+  with_three(() => {
+    command = "{align_three} -o . --grid 2"
+    expect run_command(command).exit_code == 0
+    new = three_tables()
+    expect run_command("{command} --white 50").exit_code == 0
+    old_ones = three_tables()
+    result = simulate(() => run_command(command))
+    for at, table in three_tables() {
+      expect table == new[at] or (result.exit_code != 0 and table == old_ones[at])
+    }
+  })
+}
+
+test "align takes turns with a link to the same table" with scenarios {
+  (align, link) =
+    ("{align_three} -o . --grid 2", "link left.mprf right.mprf -o right.cube --grid 2")
+  (first, second) = each((align, link), (link, align))
+  with_three(() => check_concurrent(first, second))
+}
