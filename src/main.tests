@@ -777,3 +777,66 @@ test "align takes turns with a link to the same table" with scenarios {
   (first, second) = each((align, link), (link, align))
   with_three(() => check_concurrent(first, second))
 }
+
+fn make_link(target: Path, at: Path) {
+  file_details.make_symlink(target, at) catch e { panic("{e}") }
+}
+
+test "two tables that links would make one file exit with 2" with scenarios {
+  (is_there, is_hard) = each((false, false), (true, false), (true, true))
+  with_three(() => {
+    if is_there { write_file("other/left.cube", unchanging_table) }
+    if is_hard {
+      file_details.make_hard_link("other/left.cube", "other/right.cube") catch e { panic("{e}") }
+    } else {
+      make_link("left.cube", "other/between")
+      make_link("between", "other/right.cube")
+    }
+
+    message = "two tables would be one file: other/left.cube and other/right.cube"
+    expect_no_align("{align_three} -o other", 2, [message])
+    expect read_file("other/left.cube") == if is_there { some(copy unchanging_table) } else { none }
+  })
+}
+
+test "align follows a symbolic link inside its folder, as link does" with scenarios {
+  before = each("missing", "", unchanging_table, "TITLE")
+  with_three(() => {
+    io.make_folders("other/deep") catch e { panic("{e}") }
+    if before != "missing" { write_file("other/real", before) }
+    make_link("../real", "other/deep/between")
+    make_link("deep/between", "other/right.cube")
+    result = run_command("{align_three} -o other --grid 2")
+    if before == "TITLE" {
+      expect result == not_replaced("other/right.cube")
+      expect read_file("other/real") == "TITLE" and read_file("other/left.cube") is none
+    } else {
+      expect result == run_command("{align_three} -o . --grid 2")
+      expect read_file("other/real") == read_file("right.cube")
+    }
+  })
+}
+
+test "align names every place that's taken, by a profile, a folder or a bad link" with scenarios {
+  target = each(0..3)
+  with_three(() => {
+    write_file("other/left.cube", read_file_bytes("left.mprf") else [])
+    io.make_folders("other/middle.cube") catch e { panic("{e}") }
+    targets: List<Path> = ["../right.csv", "right.cube", "gone/new"]
+    make_link(targets[target], "other/right.cube")
+    expect_no_align("{align_three} -o other", 1, [
+      "other/left.cube: a table can't replace a profile",
+      "other/middle.cube: it isn't a regular file",
+      "other/right.cube: it's a link that can't be followed inside the folder",
+    ])
+  })
+}
+
+test "a table that's read-only is found before any is saved" with scenarios {
+  with_three(() => {
+    write_file("other/right.cube", unchanging_table)
+    file_details.chmod("other/right.cube", 0o444) catch e { panic("{e}") }
+    message = "other/right.cube: it can't be written: access is denied"
+    expect_no_align("{align_three} -o other", 1, [message])
+  })
+}

@@ -94,6 +94,33 @@ cmp piped table.cube
 "$PROGRAM" link wide.mprf dim.mprf -o /dev/null --grid 2 > /dev/null 2> err
 test ! -s err
 
+# Align follows a link that names its folder in full, but doesn't write to a pipe or leave the folder.
+cp wide.mprf twin.mprf
+mkdir tables
+ln -s "$PWD/tables/wide.cube" tables/twin.cube
+expect_exit 2 "$PROGRAM" align wide.mprf twin.mprf -o tables/
+expect_text err 'two tables would be one file'
+ln -sf "$PWD/table.cube" tables/twin.cube
+expect_exit 1 "$PROGRAM" align wide.mprf twin.mprf -o tables
+echo "monlink: tables/twin.cube: it's a link that can't be followed inside the folder" | cmp - err
+rm tables/twin.cube
+mkfifo tables/twin.cube
+expect_exit 1 timeout 60 "$PROGRAM" align wide.mprf twin.mprf -o tables
+test "$(ls -A tables)" = twin.cube
+ln -sf "$PWD/tables/real" tables/twin.cube
+expect_exit 0 "$PROGRAM" align wide.mprf twin.mprf -o tables
+cmp tables/wide.cube tables/real
+
+# Its report isn't lost if a table takes standard output.
+"$PROGRAM" align wide.mprf twin.mprf -o tables > tables/wide.cube 2> err
+cmp err out
+cmp tables/wide.cube tables/real
+
+# A name needn't be UTF-8.
+cp wide.mprf "$(printf 'B\374ro').mprf"
+expect_exit 0 "$PROGRAM" align wide.mprf B*ro.mprf -o tables
+cmp tables/wide.cube "tables/$(printf 'B\374ro').cube"
+
 expect_exit 2 "$PROGRAM" build missing.csv -o missing.mprf
 expect_text err 'no such file or folder'
 
