@@ -101,12 +101,15 @@ pub fn Curve.drive_for(self, wanted: Light, preferred: Drive) -> Drive {
   claim @is_nearest(result, wanted)
   claim if @light(preferred) == wanted { result == preferred }
 
-  light = @light_at(@nearest_drive(wanted))
+  nearest = @nearest_drive(wanted)
+  light = @light_at(nearest)
   preferred_light = @light_at(preferred)
+
+  // A look at the next drive saves a second search, unless the curve is flat there.
   if preferred_light < light {
-    Drive(@count_darker(light))
+    if @light_at(nearest - 1) < light { nearest } else { Drive(@count_darker(light)) }
   } else if preferred_light > light {
-    Drive(@count_darker(light + 1) - 1)
+    if @light_at(nearest + 1) > light { nearest } else { Drive(@count_darker(light + 1) - 1) }
   } else {
     preferred
   }

@@ -40,6 +40,11 @@ pub spec fn FineAmount.exact(self) -> ExactAmount {
   ExactAmount { numerator: @numerator.value(), denominator: @denominator.value() }
 }
 
+// Returns -1, 0 or 1, as the amount is less than, equal to or more than the light.
+pub fn FineAmount.compare(self, light: Light) -> Int {
+  @numerator.compare(@denominator.mul_int(light))
+}
+
 // Returns the amounts of red, green and blue light that make this color, as `Matrix.unmix` does.
 pub fn FineColor.unmix(self, matrix: Matrix) -> [FineAmount; 3] {
   proved require not matrix.is_singular()

@@ -15,38 +15,37 @@ pub spec fn Need.exact(self) -> ExactAmount {
 
 pub type Fit = below | within | above
 
-pub fn Need.fit(self, curve: Curve) -> Fit {
+pub inline fn Need.fit(self, curve: Curve) -> Fit {
   claim (result is :within) == is_in_range(@exact(), curve)
 
-  if @compare(curve.darkest()) < 0 { return :below }
-  if @compare(curve.brightest()) > 0 { return :above }
-  :within
-}
-
-// Returns -1, 0 or 1, as the need is less than, equal to or more than the light.
-fn Need.compare(self, light: Light) -> Int {
-  claim (result < 0) == (@exact().numerator < light * @exact().denominator)
-  claim (result > 0) == (@exact().numerator > light * @exact().denominator)
-
   match self {
-    :small(amount) => Int((amount.numerator - amount.denominator * light).sign())
-    :large(amount) => amount.numerator.compare(amount.denominator.mul_int(light))
+    :small(amount) => {
+      if amount.numerator < amount.denominator * curve.darkest() { return :below }
+      if amount.numerator > amount.denominator * curve.brightest() { return :above }
+    }
+    :large(amount) => {
+      if amount.compare(curve.darkest()) < 0 { return :below }
+      if amount.compare(curve.brightest()) > 0 { return :above }
+    }
   }
+
+  :within
 }
 
 // Returns the light in the channel's range that's nearest to the need.
 pub fn Need.clip(self, curve: Curve) -> Light {
   claim result == max(curve.darkest(), min(rounded(@exact()), curve.brightest()))
 
-  match (@fit(curve), self) {
-    (:below, _) => curve.darkest()
-    (:above, _) => curve.brightest()
-    (:within, :small(amount)) => {
-      Light((2 * amount.numerator + amount.denominator) / (2 * amount.denominator))
-    }
-    (:within, :large(amount)) => {
-      nearest = amount.numerator.div_rounded(amount.denominator, :half_up)?.to_int()
-      Light(nearest else panic("a light that's in range is an Int"))
+  match @fit(curve) {
+    :below => curve.darkest()
+    :above => curve.brightest()
+    :within => match self {
+      :small(amount) =>
+        Light((2 * amount.numerator + amount.denominator) / (2 * amount.denominator))
+      :large(amount) => {
+        nearest = amount.numerator.div_rounded(amount.denominator, :half_up)?.to_int()
+        Light(nearest else panic("a light that's in range is an Int"))
+      }
     }
   }
 }
