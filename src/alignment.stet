@@ -2,10 +2,11 @@
 import big { Integer }
 import ./grid { Grid }
 import ./link { Link, Table }
+import ./need { is_in_range }
 import ./paling { are_least, falls_short, least_shares }
-import ./reach { Reach, can_reach, is_below, is_reach, lower, reach_of }
-import ./screen { Screen }
-import ./shared_screen { Share, SharedScreen, White }
+import ./reach { Reach, can_reach, covers, is_below, is_reach, lower, reach_decides, reach_of }
+import ./screen { Screen, Signal }
+import ./shared_screen { Share, SharedScreen, White, white_signal }
 
 pub type Alignment {
   pub readonly screens: List<Screen>,
@@ -14,11 +15,9 @@ pub type Alignment {
   // There's one for each screen.
   pub readonly reaches: List<Reach>,
 }
-  claim @screens.size > 0 and @shared.first == @screens[0]
-  claim are_right(@shared.shares, @screens, @is_vivid)
+  claim @screens.size > 0 and suits(@shared, @screens, @is_vivid)
   claim @reaches.size == @screens.size
   claim every at, screen in @screens { is_reach(@reaches[at], screen, @shared) }
-  claim every screen in @screens { can_reach(screen, @shared, @shared.white.value()) }
 
 // Each list has an item for each screen.
 pub type CannotAlign =
@@ -48,22 +47,50 @@ pub fn CannotAlign.messages(self, names: [Text]) -> List<Text> {
 // With no white, it takes the lowest reach.
 pub fn Alignment.new(screens: [Screen], white: White?, is_vivid: Bool) -> Alignment {
   require screens.size > 0
+  claim if succeeds { result.screens == screens and result.is_vivid == is_vivid }
+  claim if succeeds and white is some(asked) { result.shared.white == asked }
+
+  // It's only refused if no shared screen meets the rules, and none that does is brighter.
+  claim every other: SharedScreen {
+    if suits(other, screens, is_vivid) and (white is none or white == some(other.white)) {
+      succeeds and other.white.value() <= result.shared.white.value()
+    }
+  }
 
   first = screens[0]
   shares = if is_vivid { [0; 3] } else { find_shares(screens) }
   dimmest = SharedScreen.of(first, shares, white else Integer.from_int(1))
     else fail CannotAlign.no_luminance
   reaches = screens.map(screen => reach_of(screen, dimmest))
+  prove every other: SharedScreen {
+    if suits(other, screens, is_vivid) {
+      every reach in reaches { covers(reach, other.white) }
+    }
+  } by {
+    if suits(other, screens, is_vivid) { reaches_decide(other, dimmest, screens, reaches) }
+  }
+
   if reaches.any(reach => is_below(reach, dimmest.white)) {
     fail CannotAlign.too_dim(dimmest.white, reaches)
   }
 
-  shared = if white is none { dimmest.with_white(lowest(reaches)) } else { dimmest }
+  shared = dimmest.with_white(white else lowest(reaches))
+  proof reaches_decide(shared, dimmest, screens, reaches)
   Alignment { screens, is_vivid, shared, reaches }
 }
 
 fn find_shares(screens: [Screen]) -> [Share; 3] {
   require screens.size > 0
+  claim if succeeds { are_least(result, screens, screens[0].matrix) }
+  claim every shares: [Share; 3] {
+    if are_least(shares, screens, screens[0].matrix) { succeeds and result == shares }
+  } by {
+    prove if are_least(shares, screens, screens[0].matrix) {
+      every screen in screens { paling.mixes_all(screen, screens[0].matrix, [10_000; 3]) }
+    } by {
+      paling.least_is_at_most_all(shares, screens, screens[0].matrix)
+    }
+  }
 
   are_short = screens.map(screen => falls_short(screen, screens[0].matrix))
   if are_short.has(true) { fail CannotAlign.too_dull(are_short) }
@@ -71,16 +98,85 @@ fn find_shares(screens: [Screen]) -> [Share; 3] {
 }
 
 fn lowest(reaches: [Reach]) -> Integer {
+  claim reaches.has(some(result)) and every reach in reaches { covers(reach, result) }
+
   var found: Reach = none
-  for reach in reaches { found = lower(found, reach) }
+  for at, reach in reaches {
+    invariant found is none or reaches.has(found)
+    invariant every done in reaches[..at] {
+      if found is some(least) { covers(done, least) } else { done is none }
+    }
+
+    found = lower(found, reach)
+  }
+
   found else panic("the first screen needs some light for its own white, so it has a reach")
 }
 
 // Returns each screen's table.
 pub fn Alignment.tables(self, grid: Grid) -> List<Table> {
+  claim result.size == @screens.size
+  claim every at, table in result { @is_table_for(at, table) and table.grid == grid }
+
   @screens.map(target => Table(Link { source: :shared(@shared), target }, grid))
+}
+
+// The table is from the shared screen to the real one at this position.
+pub spec fn Alignment.is_table_for(self, at: Int, table: Table) -> Bool {
+  table.link.source is :shared(from)
+    and from == @shared
+    and @screens.get(at) == some(table.link.target)
+}
+
+// It's made from the first screen, has the right shares of white, and is within every reach.
+spec fn suits(shared: SharedScreen, screens: [Screen], is_vivid: Bool) -> Bool {
+  screens.first() == some(shared.first)
+    and are_right(shared.shares, screens, is_vivid)
+    and every screen in screens { can_reach(screen, shared, shared.white) }
 }
 
 spec fn are_right(shares: [Share; 3], screens: [Screen], is_vivid: Bool) -> Bool {
   if is_vivid { shares == [0, 0, 0] } else { are_least(shares, screens, screens[0].matrix) }
+}
+
+proof fn reaches_decide(
+  other: SharedScreen,
+  shared: SharedScreen,
+  screens: [Screen],
+  reaches: [Reach],
+) {
+  require other.first == shared.first, other.shares == shared.shares, reaches.size == screens.size
+  require every at, screen in screens { is_reach(reaches[at], screen, shared) }
+  claim every at, screen in screens {
+    is_reach(reaches[at], screen, other)
+      and can_reach(screen, other, other.white) == covers(reaches[at], other.white)
+  } by {
+    reach_decides(reaches[at], screen, shared, other)
+  }
+}
+
+// If a screen's curves start at 0, nothing is clipped on it unless the alignment is vivid.
+pub proof fn nothing_is_clipped(aligned: Alignment, at: Size, table: Table) {
+  require not aligned.is_vivid, aligned.is_table_for(at, table)
+  require every curve in table.link.target.curves { curve.samples[0] == 0 }
+  claim table.clipped.is_empty()
+
+  prove every signal: Signal { table.link.can_show(signal) } by {
+    is_never_clipped(table.link, aligned.shared, signal)
+  }
+}
+
+proof fn is_never_clipped(link: Link, shared: SharedScreen, signal: Signal) {
+  require link.source is :shared(from) and from == shared
+  require paling.mixes_all(link.target, shared.first.matrix, shared.shares)
+  require can_reach(link.target, shared, shared.white)
+  require every curve in link.target.curves { curve.samples[0] == 0 }
+  claim link.can_show(signal)
+
+  prove every channel in 0..3 {
+    is_in_range(link.need(signal, channel), link.target.curves[channel])
+  } by {
+    paling.white_needs_the_most(link.target, shared, signal, channel)
+    prove link.need(signal, channel).denominator == link.need(white_signal, channel).denominator
+  }
 }

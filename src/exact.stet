@@ -5,10 +5,18 @@ import ./curve { Light }
 import ./matrix { Amount, Color, Matrix, Primary }
 
 // For claims: a color whose X, Y and Z are each to be divided by the divisor.
-pub spec data ExactColor { xyz: [Int; 3], divisor: Int }
+pub spec data ExactColor { x: Int, y: Int, z: Int, divisor: Int }
+
+pub spec fn ExactColor.along(self, axis: Int) -> Int {
+  match axis {
+    0 => @x
+    1 => @y
+    else => @z
+  }
+}
 
 pub spec fn of_color(color: Color) -> ExactColor {
-  ExactColor { xyz: [color[0], color[1], color[2]], divisor: 1 }
+  ExactColor { x: color[0], y: color[1], z: color[2], divisor: 1 }
 }
 
 // A color in a Color's units, whose X, Y and Z are each to be divided by the divisor.
@@ -22,7 +30,12 @@ pub fn FineColor.new(take xyz: [Integer; 3], divisor: i128) -> FineColor {
 }
 
 pub spec fn FineColor.exact(self) -> ExactColor {
-  ExactColor { xyz: [@xyz[0].value(), @xyz[1].value(), @xyz[2].value()], divisor: @divisor.value() }
+  ExactColor {
+    x: @xyz[0].value(),
+    y: @xyz[1].value(),
+    z: @xyz[2].value(),
+    divisor: @divisor.value(),
+  }
 }
 
 // For claims: an amount of one channel's light, in a Light's units.
@@ -61,7 +74,7 @@ pub fn FineColor.unmix(self, matrix: Matrix) -> [FineAmount; 3] {
 }
 
 fn FineColor.triple_product(self, b: Primary, c: Primary) -> Integer {
-  claim result.value() == triple(@exact().xyz, b, c)
+  claim result.value() == triple(@exact(), b, c)
 
   x = @xyz[0].mul_int(Int(b[1]) * c[2] - Int(b[2]) * c[1])
   y = @xyz[1].mul_int(Int(b[2]) * c[0] - Int(b[0]) * c[2])
@@ -84,12 +97,13 @@ pub fn to_float(numerator: Integer, denominator: Integer) -> F64 {
 
 // The light that a color needs of one of a matrix's channels, by Cramer's rule.
 pub spec fn amount_for(color: ExactColor, matrix: Matrix, channel: Int) -> ExactAmount {
+  opaque
   (r, g, b) = (matrix.red, matrix.green, matrix.blue)
-  determinant = triple([r[0], r[1], r[2]], g, b)
+  determinant = triple(ExactColor { x: r[0], y: r[1], z: r[2], divisor: 1 }, g, b)
   top = match channel {
-    0 => triple(color.xyz, g, b)
-    1 => triple(color.xyz, b, r)
-    else => triple(color.xyz, r, g)
+    0 => triple(color, g, b)
+    1 => triple(color, b, r)
+    else => triple(color, r, g)
   }
 
   ExactAmount {
@@ -98,10 +112,10 @@ pub spec fn amount_for(color: ExactColor, matrix: Matrix, channel: Int) -> Exact
   }
 }
 
-spec fn triple(a: [Int; 3], b: Primary, c: Primary) -> Int {
-  a[0] * (b[1] * c[2] - b[2] * c[1])
-    + a[1] * (b[2] * c[0] - b[0] * c[2])
-    + a[2] * (b[0] * c[1] - b[1] * c[0])
+spec fn triple(a: ExactColor, b: Primary, c: Primary) -> Int {
+  a.x * (b[1] * c[2] - b[2] * c[1])
+    + a.y * (b[2] * c[0] - b[0] * c[2])
+    + a.z * (b[0] * c[1] - b[1] * c[0])
 }
 
 // Those amounts of red, green and blue add up to exactly the color.
@@ -115,16 +129,56 @@ pub proof fn amounts_make_the_color(color: ExactColor, matrix: Matrix) {
       mixed = r.numerator * matrix.red[axis]
         + g.numerator * matrix.green[axis]
         + b.numerator * matrix.blue[axis]
-      mixed * color.divisor == color.xyz[axis] * r.denominator
+      mixed * color.divisor == color.along(axis) * r.denominator
     }
+  }
+
+  (r, g, b) = (matrix.red, matrix.green, matrix.blue)
+  determinant = triple(ExactColor { x: r[0], y: r[1], z: r[2], divisor: 1 }, g, b)
+  prove every axis in 0..3 {
+    triple(color, g, b) * r[axis] + triple(color, b, r) * g[axis] + triple(color, r, g) * b[axis]
+      == color.along(axis) * determinant
+  } by {
+    cases axis
+  }
+
+  prove every axis in 0..3 {
+    amount_for(color, matrix, 0).numerator * r[axis]
+        + amount_for(color, matrix, 1).numerator * g[axis]
+        + amount_for(color, matrix, 2).numerator * b[axis]
+      == color.along(axis) * max(determinant, -determinant)
   }
 }
 
 pub proof fn mixed_color_needs_its_lights(color: ExactColor, matrix: Matrix, lights: [Light; 3]) {
   require not matrix.is_singular(), color.divisor > 0
-  require every axis in 0..3 { matrix.mix(lights)[axis] * color.divisor == color.xyz[axis] }
+  require every axis in 0..3 {
+    matrix.mix(lights)[axis] * color.divisor == color.along(axis)
+  }
+
   claim every channel in 0..3 {
     amount = amount_for(color, matrix, channel)
     amount.denominator > 0 and amount.numerator == lights[channel] * amount.denominator
   }
+}
+
+// The numerator that a sum of multiples of three colors needs is that sum of theirs.
+pub proof fn amounts_add_up(
+  sum: ExactColor,
+  i: Int,
+  a: ExactColor,
+  j: Int,
+  b: ExactColor,
+  k: Int,
+  c: ExactColor,
+  matrix: Matrix,
+  channel: Int,
+) {
+  require sum.x == i * a.x + j * b.x + k * c.x
+  require sum.y == i * a.y + j * b.y + k * c.y
+  require sum.z == i * a.z + j * b.z + k * c.z
+  claim amount_for(sum, matrix, channel).numerator
+    == i * amount_for(a, matrix, channel).numerator
+      + j * amount_for(b, matrix, channel).numerator
+      + k * amount_for(c, matrix, channel).numerator
 }

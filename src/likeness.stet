@@ -11,7 +11,7 @@ pub const candela = units_per_candela * full_light
 // Each of X, Y and Z is within 0.1% of what's wanted, or within 0.01 cd/m².
 pub spec fn looks_same(wanted: ExactColor, shown: Color) -> Bool {
   every axis in 0..3 {
-    (goal, got) = (wanted.xyz[axis], shown[axis] * wanted.divisor)
+    (goal, got) = (wanted.along(axis), shown[axis] * wanted.divisor)
     error = max(got - goal, goal - got)
     1000 * error <= max(goal, -goal) or 100 * error <= candela * wanted.divisor
   }

@@ -112,7 +112,7 @@ pub spec fn Link.between_steps(self, grid: Grid, entries: [Signal]) -> List<Int>
 }
 
 // Each channel of the target can give the light that's needed of it.
-spec fn Link.can_show(self, signal: Signal) -> Bool {
+pub spec fn Link.can_show(self, signal: Signal) -> Bool {
   opaque
   every channel in 0..3 { is_in_range(@need(signal, channel), @target.curves[channel]) }
 }
@@ -142,7 +142,7 @@ spec fn Link.is_best(self, signal: Signal, corrected: Signal) -> Bool {
 spec fn Link.is_exact(self, signal: Signal, sent: Signal) -> Bool {
   wanted = @source.exact_color(signal)
   every axis in 0..3 {
-    @target.color_of(sent)[axis] * wanted.divisor == wanted.xyz[axis]
+    @target.color_of(sent)[axis] * wanted.divisor == wanted.along(axis)
   }
 }
 

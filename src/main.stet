@@ -146,6 +146,34 @@ fn link_screens(first: cli.File, second: cli.File, options: Linking) {
 }
 
 fn align(files: Profiles, options: Aligning) {
+  // Nothing is saved until every check has passed.
+  claim before storage.save_table(place, _) {
+    any storage.find_places(folder, _) returned found {
+      folder == options.out
+        and found.get(storage.save_table.calls.size) == some(place)
+        and storage.refuse_taken_places(found) returned _
+    }
+  }
+
+  // Each table is from the screen that the profiles share to its own, and goes to its own place.
+  claim before storage.save_table(_, table) {
+    any Alignment.new(screens, white, is_vivid) returned made {
+      white == options.white
+        and is_vivid == options.vivid
+        and read_screens(files) returned screens
+        and made.is_table_for(storage.save_table.calls.size, table)
+        and table.grid.steps == options.grid
+    }
+  }
+
+  // Every table that was saved is reported.
+  claim if succeeds { storage.save_table.calls.size == files.size }
+  claim if succeeds {
+    after storage.save_table(_, table) returned _ {
+      print_report(table, options.summary) returned _
+    }
+  }
+
   names = files.map(file => storage.table_name(file))
   places = storage.find_places(options.out, names)
   screens = read_screens(files)
@@ -159,7 +187,12 @@ fn align(files: Profiles, options: Aligning) {
   // All are made before any is saved, and saved before anything is printed. So a run that's stopped
   // early, even by `| head`, is unlikely to leave some new and some old.
   tables = aligned.tables(Grid { steps: options.grid })
-  for at, place in places { storage.save_table(place, tables[at]) }
+  for at, place in places {
+    invariant every storage.save_table(_, table) returned _ { tables.has(table) }
+
+    storage.save_table(place, tables[at])
+  }
+
   if is_output_taken {
     with Console = ErrorConsole {} { print_alignment(aligned, names, tables, options.summary) }
   } else {
@@ -169,6 +202,11 @@ fn align(files: Profiles, options: Aligning) {
 
 // If any profile is damaged or can't be linked, this fails with every fault of each.
 fn read_screens(files: [cli.File]) -> List<Screen> {
+  claim if succeeds { result.size == files.size }
+  claim if succeeds {
+    every at, file in files { was_read_from(file, result[at]) }
+  }
+
   var screens = List<Screen>()
   failure.check_each(files.size, at => {
     saved = storage.read_profile(files[at])
@@ -181,6 +219,9 @@ fn read_screens(files: [cli.File]) -> List<Screen> {
 }
 
 fn print_alignment(aligned: Alignment, names: [Text], tables: [Table], is_summary: Bool) {
+  require names.size == aligned.screens.size, tables.size == aligned.screens.size
+  claim every table in tables { print_report(table, is_summary) returned _ }
+
   Console.print(report.shared_lines(aligned.shared))
   for at, table in tables {
     Console.print("")

@@ -42,12 +42,20 @@ pub fn Need.clip(self, curve: Curve) -> Light {
     :within => match self {
       :small(amount) =>
         Light((2 * amount.numerator + amount.denominator) / (2 * amount.denominator))
-      :large(amount) => {
-        nearest = amount.numerator.div_rounded(amount.denominator, :half_up)?.to_int()
-        Light(nearest else panic("a light that's in range is an Int"))
-      }
+      :large(amount) => nearest_light(amount, curve)
     }
   }
+}
+
+fn nearest_light(amount: FineAmount, curve: Curve) -> Light {
+  proved require is_in_range(amount.exact(), curve)
+  claim result == rounded(amount.exact()) and curve.darkest() <= result <= curve.brightest()
+
+  (top, bottom) = (amount.numerator, amount.denominator)
+  nearest = top.div_rounded(bottom, :half_up)?.to_int() else panic("a light is an Int")
+  prove -bottom.value() < 2 * (nearest * bottom.value() - top.value()) <= bottom.value()
+  proof rounds_within_range(amount.exact(), nearest, curve)
+  nearest
 }
 
 pub fn Need.to_float(self) -> F64 {
@@ -65,4 +73,12 @@ pub spec fn is_in_range(amount: ExactAmount, curve: Curve) -> Bool {
 pub spec fn rounded(amount: ExactAmount) -> Int {
   (top, bottom) = (2 * amount.numerator + amount.denominator, 2 * amount.denominator)
   if top % bottom < 0 { top / bottom - 1 } else { top / bottom }
+}
+
+proof fn rounds_within_range(amount: ExactAmount, nearest: Int, curve: Curve) {
+  require is_in_range(amount, curve)
+  require -amount.denominator
+    < 2 * (nearest * amount.denominator - amount.numerator)
+    <= amount.denominator
+  claim nearest == rounded(amount) and curve.darkest() <= nearest <= curve.brightest()
 }

@@ -1,9 +1,11 @@
 // Finds how much white the first screen's red, green and blue each need, for every screen to be
 // able to show them.
-import ./exact { ExactColor, amount_for }
+import ./curve
+import ./exact { ExactColor, amount_for, amounts_add_up }
+import ./likeness { candela }
 import ./matrix { Matrix, Primary }
-import ./screen { Screen }
-import ./shared_screen { Share, paler, paler_primary, whole_share }
+import ./screen { Screen, Signal }
+import ./shared_screen { Share, SharedScreen, paler, paler_primary, white_signal, whole_share }
 
 // Whether 100% of white isn't enough for this screen to show one of the first's primaries.
 pub fn falls_short(screen: Screen, first: Matrix) -> Bool {
@@ -29,6 +31,7 @@ fn least_share(screens: [Screen], first: Matrix, primary: Primary) -> Share {
   proved require every screen in screens { mixes(screen, first, primary, 10_000) }
   claim is_least(result, screens, first, primary)
 
+  proof more_white_is_still_enough(screens, first, primary)
   whole_share.partition_point(share => {
     not screens.all(screen => can_mix(screen, first, primary, share))
   })
@@ -61,18 +64,149 @@ pub spec fn mixes_all(screen: Screen, first: Matrix, shares: [Share; 3]) -> Bool
 
 // The screen needs no negative amount of any channel, for the primary with this share of white.
 spec fn mixes(screen: Screen, first: Matrix, primary: Primary, share: Int) -> Bool {
-  every channel in 0..3 {
-    amount_for(paler_exact(first, primary, share), screen.matrix, channel).numerator >= 0
-  }
+  every channel in 0..3 { needed(screen, first, primary, share, channel) >= 0 }
+}
+
+// This is the numerator of an amount whose denominator is positive.
+spec fn needed(screen: Screen, first: Matrix, primary: Primary, share: Int, channel: Int) -> Int {
+  opaque
+  amount_for(paler_exact(first, primary, share), screen.matrix, channel).numerator
 }
 
 spec fn paler_exact(first: Matrix, primary: Primary, share: Int) -> ExactColor {
   ExactColor {
-    xyz: [
-      paler_primary(first, primary, share, 0),
-      paler_primary(first, primary, share, 1),
-      paler_primary(first, primary, share, 2),
-    ],
+    x: paler_primary(first, primary, share, 0),
+    y: paler_primary(first, primary, share, 1),
+    z: paler_primary(first, primary, share, 2),
     divisor: 10_000,
+  }
+}
+
+// So the search may halve its range.
+proof fn more_white_is_still_enough(screens: [Screen], first: Matrix, primary: Primary) {
+  require every screen in screens { mixes(screen, first, primary, 10_000) }
+  claim every screen in screens {
+    every less: Share, more: Share {
+      if less <= more and mixes(screen, first, primary, less) {
+        mixes(screen, first, primary, more)
+      }
+    }
+  } by {
+    every_share_between(screen, first, primary)
+  }
+}
+
+proof fn every_share_between(screen: Screen, first: Matrix, primary: Primary) {
+  require mixes(screen, first, primary, 10_000)
+  claim every less: Share, more: Share {
+    if less <= more and mixes(screen, first, primary, less) { mixes(screen, first, primary, more) }
+  } by {
+    each_step_adds_white(screen, first, primary, less)
+    each_step_adds_white(screen, first, primary, more)
+    each_step_adds_white(screen, first, primary, 10_000)
+  }
+}
+
+// Each step adds the same amount, which is what white itself needs.
+proof fn each_step_adds_white(screen: Screen, first: Matrix, primary: Primary, share: Int) {
+  claim every channel in 0..3 {
+    needed(screen, first, primary, share, channel)
+      == needed(screen, first, primary, 0, channel)
+        + share * needed(screen, first, [0; 3], 1, channel)
+  } by {
+    (own, white) = (paler_exact(first, primary, 0), paler_exact(first, [0; 3], 1))
+    paled = paler_exact(first, primary, share)
+    amounts_add_up(paled, 1, own, share, white, 0, white, screen.matrix, channel)
+  }
+}
+
+// Nobody is told that 100% isn't enough, when less would have been.
+pub proof fn all_white_is_enough_if_any_is(screen: Screen, first: Matrix, shares: [Share; 3]) {
+  require mixes_all(screen, first, shares)
+  claim mixes_all(screen, first, [10_000; 3])
+
+  each_step_adds_white(screen, first, first.red, shares[0])
+  each_step_adds_white(screen, first, first.green, shares[1])
+  each_step_adds_white(screen, first, first.blue, shares[2])
+  each_step_adds_white(screen, first, first.red, 10_000)
+  each_step_adds_white(screen, first, first.green, 10_000)
+  each_step_adds_white(screen, first, first.blue, 10_000)
+
+  // The primaries add up to white, so white needs no negative amount either.
+  prove every channel in 0..3 { needed(screen, first, [0; 3], 1, channel) >= 0 } by {
+    amounts_add_up(
+      paler_exact(first, [0; 3], 10_000),
+      1,
+      paler_exact(first, first.red, 0),
+      1,
+      paler_exact(first, first.green, 0),
+      1,
+      paler_exact(first, first.blue, 0),
+      screen.matrix,
+      channel,
+    )
+    each_step_adds_white(screen, first, [0; 3], 10_000)
+    prove needed(screen, first, [0; 3], 0, channel) == 0
+  }
+}
+
+// If a screen can mix the shared primaries, no color needs less than none, or more than white does.
+pub proof fn white_needs_the_most(
+  screen: Screen,
+  shared: SharedScreen,
+  signal: Signal,
+  channel: Int,
+) {
+  require mixes_all(screen, shared.first.matrix, shared.shares), 0 <= channel < 3
+  claim 0
+    <= amount_for(shared.exact_color(signal), screen.matrix, channel).numerator
+    <= amount_for(shared.exact_color(white_signal), screen.matrix, channel).numerator
+
+  curves = shared.first.curves
+  curve.light_stays_in_range(curves[0])
+  curve.light_stays_in_range(curves[1])
+  curve.light_stays_in_range(curves[2])
+  needs_follow_the_lights(screen, shared, signal, channel)
+  needs_follow_the_lights(screen, shared, white_signal, channel)
+  prove 0
+    <= mixed_need(screen, shared, signal, channel)
+    <= mixed_need(screen, shared, white_signal, channel)
+}
+
+spec fn mixed_need(screen: Screen, shared: SharedScreen, signal: Signal, channel: Int) -> Int {
+  (first, curves, shares) = (shared.first.matrix, shared.first.curves, shared.shares)
+  curves[0].light(signal[0]) * needed(screen, first, first.red, shares[0], channel)
+    + curves[1].light(signal[1]) * needed(screen, first, first.green, shares[1], channel)
+    + curves[2].light(signal[2]) * needed(screen, first, first.blue, shares[2], channel)
+}
+
+proof fn needs_follow_the_lights(
+  screen: Screen,
+  shared: SharedScreen,
+  signal: Signal,
+  channel: Int,
+) {
+  claim amount_for(shared.exact_color(signal), screen.matrix, channel).numerator
+    == shared.white.value() * candela * mixed_need(screen, shared, signal, channel)
+
+  (first, curves, shares) = (shared.first.matrix, shared.first.curves, shared.shares)
+  gain = shared.white.value() * candela
+  amounts_add_up(
+    shared.exact_color(signal),
+    gain * curves[0].light(signal[0]),
+    paler_exact(first, first.red, shares[0]),
+    gain * curves[1].light(signal[1]),
+    paler_exact(first, first.green, shares[1]),
+    gain * curves[2].light(signal[2]),
+    paler_exact(first, first.blue, shares[2]),
+    screen.matrix,
+    channel,
+  )
+}
+
+pub proof fn least_is_at_most_all(shares: [Share; 3], screens: [Screen], first: Matrix) {
+  require are_least(shares, screens, first)
+  claim every screen in screens { mixes_all(screen, first, [10_000; 3]) } by {
+    all_white_is_enough_if_any_is(screen, first, shares)
   }
 }

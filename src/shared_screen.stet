@@ -15,7 +15,7 @@ pub const whole_share = 10_000
 pub const white_signal: Signal = [full_drive; 3]
 
 // The luminance of 255,255,255, in cd/m².
-pub type White = Integer where it.sign() > 0, "must be a whole number from 1"
+pub type White = Integer where it.compare(Integer.from_int(1)) >= 0, "must be a whole number from 1"
 
 pub type SharedScreen {
   pub readonly first: Screen,
@@ -84,11 +84,9 @@ pub spec fn shared_color(
   signal: Signal,
 ) -> ExactColor {
   ExactColor {
-    xyz: [
-      white * candela * paler_color(first, shares, signal, 0),
-      white * candela * paler_color(first, shares, signal, 1),
-      white * candela * paler_color(first, shares, signal, 2),
-    ],
+    x: white * candela * paler_color(first, shares, signal, 0),
+    y: white * candela * paler_color(first, shares, signal, 1),
+    z: white * candela * paler_color(first, shares, signal, 2),
     divisor: paler_color(first, shares, white_signal, 1),
   }
 }
@@ -106,6 +104,6 @@ pub spec fn paler_primary(matrix: Matrix, primary: Primary, share: Int, axis: In
 
 // The shared white is the luminance of 255,255,255.
 pub proof fn white_has_its_luminance(screen: SharedScreen) {
-  claim screen.exact_color(white_signal).xyz[1]
+  claim screen.exact_color(white_signal).y
     == screen.white.value() * candela * screen.exact_color(white_signal).divisor
 }

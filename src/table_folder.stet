@@ -10,6 +10,8 @@ pub fn table_name(profile_file: cli.File) -> Text {
 
 // Returns each table's place. It fails if there's no such folder, or if two would be one file.
 pub fn find_places(folder: cli.File, names: [Text]) -> List<Place> {
+  claim if succeeds { result.size == names.size }
+
   {
     path = folder.path()
     require_folder(path)
@@ -79,6 +81,10 @@ fn refuse_if_one_file(a: Place, b: Place) {
 
 // Fails with a message for each place that a table may not take.
 pub fn refuse_taken_places(places: [Place]) {
+  claim if succeeds {
+    every place in places { refuse_if_taken(place) returned _ }
+  }
+
   failure.check_each(places.size, at => {
     {
       refuse_if_unwritable(places[at])
