@@ -102,7 +102,6 @@ fn lowest(reaches: [Reach]) -> Integer {
 
   var found: Reach = none
   for at, reach in reaches {
-    invariant found is none or reaches.has(found)
     invariant every done in reaches[..at] {
       if found is some(least) { covers(done, least) } else { done is none }
     }
@@ -151,6 +150,7 @@ proof fn reaches_decide(
     is_reach(reaches[at], screen, other)
       and can_reach(screen, other, other.white) == covers(reaches[at], other.white)
   } by {
+    // This is the same fact, for one screen.
     reach_decides(reaches[at], screen, shared, other)
   }
 }

@@ -138,8 +138,6 @@ pub proof fn amounts_make_the_color(color: ExactColor, matrix: Matrix) {
   prove every axis in 0..3 {
     triple(color, g, b) * r[axis] + triple(color, b, r) * g[axis] + triple(color, r, g) * b[axis]
       == color.along(axis) * determinant
-  } by {
-    cases axis
   }
 
   prove every axis in 0..3 {

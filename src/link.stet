@@ -153,15 +153,6 @@ pub proof fn a_matching_color_is_never_clipped(link: Link, signal: Signal, match
 
   lights = link.target.lights(matching)
   exact.mixed_color_needs_its_lights(link.source.exact_color(signal), link.target.matrix, lights)
-  prove every channel in 0..3 {
-    is_in_range(link.need(signal, channel), link.target.curves[channel])
-  } by {
-    whole_amount_is_in_range(
-      link.need(signal, channel),
-      link.target.curves[channel],
-      lights[channel],
-    )
-  }
 }
 
 // Nor is such a color missed, since its entry shows exactly that color.
@@ -194,10 +185,4 @@ proof fn whole_amount_is_met(amount: ExactAmount, curve: Curve, matching: Drive,
   require amount.denominator > 0, amount.numerator == curve.light(matching) * amount.denominator
   require curve.is_nearest(nearest, rounded(amount))
   claim curve.light(nearest) == curve.light(matching)
-}
-
-proof fn whole_amount_is_in_range(amount: ExactAmount, curve: Curve, light: Light) {
-  require amount.denominator > 0, amount.numerator == light * amount.denominator
-  require curve.darkest() <= light <= curve.brightest()
-  claim is_in_range(amount, curve)
 }

@@ -53,7 +53,6 @@ fn nearest_light(amount: FineAmount, curve: Curve) -> Light {
 
   (top, bottom) = (amount.numerator, amount.denominator)
   nearest = top.div_rounded(bottom, :half_up)?.to_int() else panic("a light is an Int")
-  prove -bottom.value() < 2 * (nearest * bottom.value() - top.value()) <= bottom.value()
   proof rounds_within_range(amount.exact(), nearest, curve)
   nearest
 }

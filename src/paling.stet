@@ -166,6 +166,8 @@ pub proof fn white_needs_the_most(
   curve.light_stays_in_range(curves[0])
   curve.light_stays_in_range(curves[1])
   curve.light_stays_in_range(curves[2])
+
+  // Both needs are sums of the primaries' needs, and white has the most light of each.
   needs_follow_the_lights(screen, shared, signal, channel)
   needs_follow_the_lights(screen, shared, white_signal, channel)
   prove 0

@@ -73,12 +73,6 @@ pub proof fn reach_decides(
   claim is_reach(reach, screen, other)
 
   unfold is_reach(reach, screen, shared)
-  unfold is_reach(reach, screen, other)
-  prove every white: White {
-    can_reach(screen, other, white) == can_reach(screen, shared, white)
-  }
-
-  prove can_reach(screen, shared, other.white) == covers(reach, other.white)
 }
 
 pub spec fn covers(reach: Reach, white: Integer) -> Bool {
