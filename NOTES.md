@@ -1,12 +1,11 @@
 # Notes
 
 ## Open questions about the spec
-- Should `align` follow a symbolic link that leads out of its folder? `link` follows one, since the
-  command line names it. For now `align` refuses it, with 1, since following it would mean letting
-  the program write anywhere.
-- What's the reach of a screen that needs none of any channel, or less than none, for the shared
-  white? Only a matrix with a negative luminance does, and only with `--vivid`. For now it has no
-  reach, and its line says "this screen sets no limit on white".
+- What should `--pale` do with too little white, without `--vivid`? Its ticket says to add the shares
+  "with or without `--vivid`", but that can clip colors, which rule 10 forbids and the ticket doesn't
+  lift. For now the rule wins on just those inputs: if every curve of every screen starts at 0 and a
+  color would be clipped, `align` refuses, with 1, and gives the least shares. If any curve starts
+  above 0, the rule doesn't apply, so the shares are added and what's clipped is reported.
 
 ## What must always hold
 1. Editing one tag never changes another, even one that shared its bytes.
@@ -23,6 +22,9 @@
 9. A measured white that's more than 5% off is never saved without a warning.
 10. If every curve starts at 0, `align` without `--vivid` clips nothing on any screen.
 11. An `align` that's refused for what it was given changes no file.
+12. Running `align` again, with `--pale` set to the shares that it printed, saves the same tables and
+    prints the same report.
+13. The "White added" line always gives the shares that the tables were made with.
 
 ## Other rules
 - `build` over an existing profile replaces its curves and matrix, and its name if one is given. It
@@ -60,6 +62,12 @@
 - `align` looks for what exits with 2 first. Then it refuses, in turn, profiles that are damaged or
   can't be linked, colors that can't be shared, a white that can't be, and places that are taken.
   It names every profile or table that has the first of those problems.
+- Too little white in `--pale` counts as colors that can't be shared. The refusal names each screen
+  that would clip, or, if even 100% isn't enough for some, those.
+- A share in `--pale` may have leading zeros. Any share will do for a primary that the first screen
+  never lights, since its curve stays at 0.
+- A screen that needs none of any channel for the shared white, or less than none, has no reach, and
+  its line says "this screen sets no limit on white".
 - A reach, and the shared white, are printed without commas, as `--white` takes them.
 - Two tables are one file if they have the same name, or if symbolic or hard links join them.
 - A table's place is also taken by a folder, a pipe, a device, a file that I may not write, or a
