@@ -5,6 +5,7 @@ import ./curve { Curve, full_light }
 import ./likeness { candela }
 import ./link { Table }
 import ./need { Need }
+import ./percentages
 import ./reach { Reach }
 import ./screen { Signal }
 import ./shared_screen { Share, SharedScreen }
@@ -127,7 +128,7 @@ pub fn shared_lines(shared: SharedScreen) -> Text {
   "Shared white: {shared.white} cd/m²\nWhite added: {added}"
 }
 
-fn share_text(share: Share) -> Text { "{share / 100}.{(share % 100).zero_pad(2)}%" }
+fn share_text(share: Share) -> Text { "{percentages.percent(share)}%" }
 
 pub fn reach_line(table_name: Str, reach: Reach) -> Text {
   name = printf.replace_control_chars(table_name)
