@@ -3,7 +3,8 @@ import big { Integer }
 import ./grid { Grid }
 import ./link { Link, Table }
 import ./need { is_in_range }
-import ./paling { are_least, falls_short, least_shares }
+import ./paling { are_least, falls_short, least_shares, needs_more_white }
+import ./percentages { Percentages }
 import ./reach { Reach, can_reach, covers, is_below, is_reach, lower, reach_decides, reach_of }
 import ./screen { Screen, Signal }
 import ./shared_screen { Share, SharedScreen, White, white_signal }
@@ -22,6 +23,7 @@ pub type Alignment {
 // Each list has an item for each screen.
 pub type CannotAlign =
   | too_dull(falls_short: List<Bool>)
+  | too_little_white(needs_more: List<Bool>, least: Percentages)
   | no_luminance
   | too_dim(needed: White, reaches: List<Reach>)
 
@@ -32,6 +34,9 @@ pub fn CannotAlign.messages(self, names: [Text]) -> List<Text> {
     match self {
       :too_dull(are_short) => if are_short.get(at) == true {
         lines.push("{name}: this screen can't show the first's colors, even with 100% white added")
+      }
+      :too_little_white(need_more, least) => if need_more.get(at) == true {
+        lines.push("{name}: this screen would clip colors; use at least --pale {least}, or --vivid")
       }
       :no_luminance => if at == 0 { lines.push("{name}: white has no positive luminance") }
       :too_dim(needed, reaches) => if reaches.get(at) is some(some(reach))
@@ -44,8 +49,13 @@ pub fn CannotAlign.messages(self, names: [Text]) -> List<Text> {
   lines
 }
 
-// With no white, it takes the lowest reach.
-pub fn Alignment.new(screens: [Screen], white: White?, is_vivid: Bool) -> Alignment {
+// With no white, it takes the lowest reach. Pinned shares take the place of those it would choose.
+pub fn Alignment.new(
+  screens: [Screen],
+  white: White?,
+  is_vivid: Bool,
+  pinned: [Share; 3]? = none,
+) -> Alignment {
   require screens.size > 0
   claim if succeeds { result.screens == screens and result.is_vivid == is_vivid }
   claim if succeeds and white is some(asked) { result.shared.white == asked }
@@ -58,7 +68,7 @@ pub fn Alignment.new(screens: [Screen], white: White?, is_vivid: Bool) -> Alignm
   }
 
   first = screens[0]
-  shares = if is_vivid { [0; 3] } else { find_shares(screens) }
+  shares = choose_shares(screens, is_vivid, pinned)
   dimmest = SharedScreen.of(first, shares, white else Integer.from_int(1))
     else fail CannotAlign.no_luminance
   reaches = screens.map(screen => reach_of(screen, dimmest))
@@ -77,6 +87,23 @@ pub fn Alignment.new(screens: [Screen], white: White?, is_vivid: Bool) -> Alignm
   shared = dimmest.with_white(white else lowest(reaches))
   proof reaches_decide(shared, dimmest, screens, reaches)
   Alignment { screens, is_vivid, shared, reaches }
+}
+
+fn choose_shares(screens: [Screen], is_vivid: Bool, pinned: [Share; 3]?) -> [Share; 3] {
+  require screens.size > 0
+
+  if is_vivid { return pinned else [0; 3] }
+  shares = pinned else return find_shares(screens)
+
+  // If every curve starts at 0, nothing may be clipped, whoever chose the shares.
+  if screens.all(screen => screen.curves.all(curve => curve.darkest() == 0)) {
+    need_more = screens.map(screen => needs_more_white(screen, screens[0], shares))
+    if need_more.has(true) {
+      fail CannotAlign.too_little_white(need_more, Percentages { shares: find_shares(screens) })
+    }
+  }
+
+  shares
 }
 
 fn find_shares(screens: [Screen]) -> [Share; 3] {

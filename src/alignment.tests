@@ -1,6 +1,8 @@
 import ./curve { Light }
+import ./fixed
 import ./fixtures { diagonal, screen_of }
 import ./matrix { Matrix }
+import ./tags
 
 // A screen whose white has this many units of X, Y and Z.
 fn even(units: i32, samples: [i32] = fixtures.straight) -> Screen {
@@ -48,6 +50,57 @@ test "a screen that can't mix the white at all falls short, or if it's vivid has
   expect Alignment(screens, none, true).reaches == [some(whole(100)), none]
 }
 
+// It needs 25% of white to show an even screen's red.
+const greenish_red = Matrix {
+  red: [10_000_000, 2_000_000, 0],
+  green: [0, 10_000_000, 0],
+  blue: [0, 0, 10_000_000],
+}
+
+fn clipped_counts(aligned: Alignment) -> List<Int> {
+  aligned.tables(Grid { steps: 2 }).map(table => table.clipped.size)
+}
+
+test "pinned shares take the place of the least, vivid or not" {
+  shares: [Share; 3] = each([2500, 0, 0], [2501, 1, 10_000])
+  aligned = Alignment([even(10_000_000), screen_of(greenish_red)], none, each(false, true), shares)
+  expect aligned.shared.shares == shares and clipped_counts(aligned) == [0, 0]
+}
+
+test "too little white is refused, unless it's vivid" {
+  screens = [even(10_000_000), screen_of(greenish_red)]
+  expect Alignment(screens, none, false, [2499, 0, 0]) fails :too_little_white(
+    [false, true],
+    Percentages { shares: [2500, 0, 0] },
+  )
+  vivid = Alignment(screens, none, true, [2499, 0, 0])
+  expect vivid.shared.shares == [2499, 0, 0] and clipped_counts(vivid) == [0, 2]
+}
+
+test "no pinned shares are enough for a screen that falls short" {
+  screens = [even(10_000_000), even(-10_000_000)]
+  expect Alignment(screens, none, false, [10_000; 3]) fails :too_dull([false, true])
+}
+
+fn even_with_curve(channel: tags.Channel, samples: [i32]) -> Screen {
+  var profile = fixtures.profile_of(diagonal(10_000_000, 10_000_000, 10_000_000))
+  profile.set(tags.curve(channel), fixed.encode(samples))
+  Screen.from_profile(profile)
+}
+
+test "too little white is added if any curve starts above 0" {
+  raised = even_with_curve(each(tags.Channel.all), [1, 100_000_000])
+  aligned =
+    Alignment([even(10_000_000), screen_of(greenish_red), raised], none, false, [2499, 0, 0])
+  expect aligned.shared.shares == [2499, 0, 0] and clipped_counts(aligned)[1] == 2
+}
+
+test "any share will do for a primary that's never lit" {
+  screens = [even_with_curve(:red, [0, 0]), screen_of(greenish_red)]
+  aligned = Alignment(screens, none, false, [0, 0, 0])
+  expect aligned.shared.shares == [0, 0, 0] and clipped_counts(aligned) == [0, 0]
+}
+
 // A screen that's roughly diagonal, so that most sets of them can be aligned.
 data Drawn { strengths: [u16; 3], strays: [i8; 6], middle: Light, top: u8 }
 
@@ -71,4 +124,21 @@ test "nothing is clipped, and 1 cd/m² more would be too much for a screen" (dra
   expect screens.any(target => {
     Table(Link { source: :shared(brighter), target }, grid).clipped.has(26)
   })
+}
+
+test "pinning the shares that were chosen changes nothing" (drawn: [Drawn; 3], is_vivid: Bool) {
+  screens = drawn.map(one => one.screen())
+  aligned = Alignment(screens, none, is_vivid) catch :too_dull(_) { return }
+  again = Alignment(screens, none, is_vivid, aligned.shared.shares)
+  expect again.shared == aligned.shared and again.reaches == aligned.reaches
+}
+
+test "pinned shares are refused just when they would clip" (drawn: [Drawn; 2], shares: [Share; 3]) {
+  screens = drawn.map(one => one.screen())
+  vivid = Alignment(screens, none, true, shares)
+  if clipped_counts(vivid) == [0, 0] {
+    expect Alignment(screens, none, false, shares).shared == vivid.shared
+  } else {
+    expect Alignment(screens, none, false, shares) fails :too_little_white(_, _) | :too_dull(_)
+  }
 }

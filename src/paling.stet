@@ -16,6 +16,15 @@ pub fn falls_short(screen: Screen, first: Matrix) -> Bool {
     and can_mix(screen, first, first.blue, whole_share))
 }
 
+// Whether these shares leave a color that needs a negative amount on this screen. A primary that
+// the first screen never lights is in no color.
+pub fn needs_more_white(screen: Screen, first: Screen, shares: [Share; 3]) -> Bool {
+  (matrix, curves) = (first.matrix, first.curves)
+  (curves[0].brightest() > 0 and not can_mix(screen, matrix, matrix.red, shares[0]))
+    or (curves[1].brightest() > 0 and not can_mix(screen, matrix, matrix.green, shares[1]))
+    or (curves[2].brightest() > 0 and not can_mix(screen, matrix, matrix.blue, shares[2]))
+}
+
 pub fn least_shares(screens: [Screen], first: Matrix) -> [Share; 3] {
   proved require every screen in screens { mixes_all(screen, first, [10_000; 3]) }
   claim are_least(result, screens, first)
