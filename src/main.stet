@@ -11,6 +11,7 @@ import ./failure { Failure, refusal }
 import ./grid { Grid, Steps }
 import ./inspection
 import ./link { Link, Table }
+import ./percentages { Percentages }
 import ./profile { Profile }
 import ./report
 import ./screen { Screen }
@@ -39,11 +40,12 @@ type Words = List<Text> where it.size > 0
 type Profiles = List<cli.File> where 2 <= it.size <= 8, "needs two to eight profiles"
 
 data Aligning {
-  out: cli.File,     // the folder for the tables, one for each profile
-  white: White?,     // the shared white in cd/m², in place of the brightest that all can reach
-  vivid: Bool,       // add no white to strong colors, though they may be clipped
-  grid: Steps = 17,  // how many steps to sample in each channel
-  summary: Bool,     // count the colors that can't be shown, but don't list them
+  out: cli.File,       // the folder for the tables, one for each profile
+  white: White?,       // the shared white in cd/m², in place of the brightest that all can reach
+  pale: Percentages?,  // the percent of white to add to each primary, in place of the least
+  vivid: Bool,         // let strong colors be clipped, and add no white unless --pale gives it
+  grid: Steps = 17,    // how many steps to sample in each channel
+  summary: Bool,       // count the colors that can't be shown, but don't list them
 }
 
 data Build {
@@ -62,7 +64,11 @@ data Linking {
 }
 
 Command is cli.Cli
-Aligning is cli.Cli { out as "-o --out FOLDER", white as "--white N" }
+
+Aligning is cli.Cli {
+  out as "-o --out FOLDER", white as "--white N", pale as "--pale R,G,B"
+}
+
 Build is cli.Cli { out as "-o --out PROFILE", name as "--name NAME" }
 Linking is cli.Cli { out as "-o --out TABLE" }
 
@@ -177,7 +183,7 @@ fn align(files: Profiles, options: Aligning) {
   names = files.map(file => storage.table_name(file))
   places = storage.find_places(options.out, names)
   screens = read_screens(files)
-  aligned = Alignment(screens, options.white, options.vivid) catch e {
+  aligned = Alignment(screens, options.white, options.vivid, options.pale?.shares) catch e {
     fail Failure { cause: :refused, messages: e.messages(files.map(file => copy file.text())) }
   }
 

@@ -624,6 +624,101 @@ test "the first profile gives the colors, and --white the brightness" with scena
   })
 }
 
+test "--pale gives the shares of white" with scenarios {
+  with_three(() => {
+    expect run_command("{align_three} -o . --pale 6,1,2.5 --grid 2") == CommandResult {
+      stdout: """
+        Shared white: 80 cd/m²
+        White added: red 6.00%, green 1.00%, blue 2.50%
+
+        left.cube: this screen can reach 100 cd/m²
+        Clipped to this screen's range: 0 of 8 sampled colors.
+
+        middle.cube: this screen can reach 80 cd/m²
+        Clipped to this screen's range: 0 of 8 sampled colors.
+
+        right.cube: this screen can reach 120 cd/m²
+        Clipped to this screen's range: 0 of 8 sampled colors.
+
+        """,
+    }
+
+    tables = three_tables()
+    expect [3, 4, 6].map(line => copy tables[0].lines()[line])
+      == ["0.890303 0.241337 0.241337", "0.106874 0.870954 0.106874", "0.162097 0.162097 0.876814"]
+    expect tables[2].lines()[3] == "0.819501 0.083635 0.222141"
+  })
+}
+
+test "pinned shares keep the tables the same when a screen leaves" with scenarios {
+  with_three(() => {
+    expect run_command("{align_three} -o . --grid 2").exit_code == 0
+    command = "align left.mprf middle.mprf -o other --pale 5.27,0,0 --grid 2"
+    expect run_command(command) == CommandResult {
+      stdout: """
+        Shared white: 80 cd/m²
+        White added: red 5.27%, green 0.00%, blue 0.00%
+
+        left.cube: this screen can reach 100 cd/m²
+        Clipped to this screen's range: 0 of 8 sampled colors.
+
+        middle.cube: this screen can reach 80 cd/m²
+        Clipped to this screen's range: 0 of 8 sampled colors.
+
+        """,
+    }
+
+    for name in ["left.cube", "middle.cube"] { expect read_file("other/{name}") == read_file(name) }
+  })
+}
+
+test "--pale works with all the other options" with scenarios {
+  with_three(() => {
+    options = "--pale 100,0.05,10.00 --vivid --white 60 --grid 5 --summary"
+    expect run_command("{align_three} -o . {options}") == CommandResult {
+      stdout: """
+        Shared white: 60 cd/m²
+        White added: red 100.00%, green 0.05%, blue 10.00%
+
+        left.cube: this screen can reach 100 cd/m²
+        Clipped to this screen's range: 0 of 125 sampled colors.
+
+        middle.cube: this screen can reach 80 cd/m²
+        Clipped to this screen's range: 0 of 125 sampled colors.
+
+        right.cube: this screen can reach 120 cd/m²
+        Clipped to this screen's range: 0 of 125 sampled colors.
+
+        """,
+    }
+  })
+}
+
+test "a wrong --pale exits with 2, and changes no file" with scenarios {
+  with_three(() => {
+    for wrong in ["6,1", "6,1,2.555", "-6,1,2", "100.01,0,0"] {
+      result = run_command("{align_three} -o other --pale {wrong}")
+      expect result.exit_code == 2 and result.stdout.is_empty()
+      expect result.stderr.contains("--pale") and result.stderr.contains("from 0 to 100")
+    }
+
+    expect names_in("other").is_empty()
+    expect run_command("align --help").stdout.contains("--pale R,G,B")
+  })
+}
+
+test "too little white is refused without --vivid, and clips with it" with scenarios {
+  with_three(() => {
+    command = "{align_three} -o other --pale 5.26,1,1 --grid 2"
+    advice = "use at least --pale 5.27,0.00,0.00, or --vivid"
+    expect_no_align(command, 1, ["right.mprf: this screen would clip colors; {advice}"])
+
+    lines = run_command("{command} --vivid").stdout.lines()
+    expect lines[1] == "White added: red 5.26%, green 1.00%, blue 1.00%"
+    expect lines.last() == "Clipped to this screen's range: 1 of 8 sampled colors."
+  })
+}
+
 test "a white that's out of reach names each such screen, and changes no table" with scenarios {
   with_three(() => {
     expect run_command("{align_three} -o . --grid 2").exit_code == 0
