@@ -8,6 +8,7 @@ import collections
 import itertools
 import math
 import os
+import pathlib
 import random
 import struct
 import subprocess
@@ -24,7 +25,7 @@ Screen = collections.namedtuple("Screen", "name primaries curves")
 
 
 class Refused(Exception):
-    """Holds the kind of refusal, and for each screen at fault, its name and any reach."""
+    """Holds the kind of refusal, and for each screen at fault, its name and a part of its line."""
 
 
 def light(curve, drive):
@@ -60,20 +61,37 @@ def good_shares(screen, primary, white):
     return shares
 
 
-def shared_screen(screens, wanted, is_vivid):
+def least_shares(screens):
+    primaries = screens[0].primaries
+    white = mix(primaries, (1, 1, 1))
+    good = {s.name: [good_shares(s, p, white) for p in primaries] for s in screens}
+    if short := [(name, "") for name in good if not all(good[name])]:
+        raise Refused("too dull", short)
+    return [min(set.intersection(*column)) for column in zip(*good.values())]
+
+
+def typed(shares):
+    return ",".join(f"{share / 100:.2f}" for share in shares)
+
+
+def may_clip(screens, is_vivid):
+    return is_vivid or any(curve[0] > 0 for screen in screens for curve in screen.curves)
+
+
+def shared_screen(screens, wanted, is_vivid, pinned):
     first = screens[0]
     white = mix(first.primaries, (1, 1, 1))
-    shares = [0, 0, 0]
-    if not is_vivid:
-        good = {s.name: [good_shares(s, p, white) for p in first.primaries] for s in screens}
-        if short := [(name, "") for name in good if not all(good[name])]:
-            raise Refused("too dull", short)
-        shares = [min(set.intersection(*column)) for column in zip(*good.values())]
-
+    shares = pinned or ([0, 0, 0] if is_vivid else least_shares(screens))
     paler = first._replace(primaries=[
         [own + Fraction(share, 10000) * added for own, added in zip(primary, white)]
         for primary, share in zip(first.primaries, shares)
     ])
+    if pinned and not may_clip(screens, is_vivid):
+        colors = [color(paler, signal) for signal in SIGNALS]
+        if under := [s.name for s in screens if any(min(amounts(s, xyz)) < 0 for xyz in colors)]:
+            advice = f"--pale {typed(least_shares(screens))},"
+            raise Refused("too little white", [(name, advice) for name in under])
+
     top = color(paler, SIGNALS[-1])
     if top[1] <= 0:
         raise Refused("no luminance", [(first.name, "")])
@@ -129,21 +147,22 @@ def check_table(shared, screen, reach, report):
     return "clipped" if clipped else "missed" if missed else "matched"
 
 
-def check(screens, wanted, is_vivid):
+def check(screens, wanted, is_vivid, pinned=None):
     """Runs one alignment, and returns how each screen came out, or why it was refused."""
     for screen in screens:
         save(screen)
     before = set(os.listdir())
     options = ["--white", str(wanted)] * bool(wanted) + ["--vivid"] * is_vivid
     command = [os.environ["PROGRAM"], "align", *(s.name for s in screens), "-o", ".", "--grid", "3"]
-    run = subprocess.run(command + options, capture_output=True, encoding="utf-8")
+    pale = ["--pale", typed(pinned)] if pinned else []
+    run = subprocess.run(command + options + pale, capture_output=True, encoding="utf-8")
     try:
-        shared, shares, level, reaches = shared_screen(screens, wanted, is_vivid)
+        shared, shares, level, reaches = shared_screen(screens, wanted, is_vivid, pinned)
     except Refused as refusal:
         kind, faults = refusal.args
         assert (run.returncode, run.stdout, set(os.listdir())) == (1, "", before)
-        for line, (name, reach) in zip(run.stderr.splitlines(), faults, strict=True):
-            assert line.startswith(f"monlink: {name}: ") and reach in line
+        for line, (name, part) in zip(run.stderr.splitlines(), faults, strict=True):
+            assert line.startswith(f"monlink: {name}: ") and part in line
         return [kind]
 
     assert (run.returncode, run.stderr) == (0, "")
@@ -154,9 +173,25 @@ def check(screens, wanted, is_vivid):
         check_table(shared, screen, reaches[screen.name], "screen" + report)
         for screen, report in zip(screens, reports, strict=True)
     ]
-    if not is_vivid and all(curve[0] == 0 for screen in screens for curve in screen.curves):
+    if not may_clip(screens, is_vivid):
         assert "clipped" not in outcomes
+
+    # With the shares that it printed, it saves and prints the same again.
+    tables = take_tables(screens)
+    pale = ["--pale", typed(shares)]
+    again = subprocess.run(command + options + pale, capture_output=True, encoding="utf-8")
+    assert (again.returncode, again.stdout, again.stderr) == (0, run.stdout, "")
+    assert take_tables(screens) == tables
     return outcomes
+
+
+def take_tables(screens):
+    """Removes the screens' tables, and returns their bytes."""
+    paths = [pathlib.Path(f"{screen.name}.cube") for screen in screens]
+    tables = [path.read_bytes() for path in paths]
+    for path in paths:
+        path.unlink()
+    return tables
 
 
 def save(screen):
@@ -197,3 +232,19 @@ for case in range(300):
     seen.update(check(screens, random.choice([None, None, None, 1, 90]), is_vivid))
 
 assert len(seen) == 6 and min(seen.values()) >= 10, seen
+
+seen = collections.Counter()
+for case in range(300):
+    is_wild, is_vivid = random.random() < 0.3, random.random() < 0.3
+    count = random.choice([2, 2, 3, 8])
+    screens = [draw_screen(f"screen{case}-{at}", is_wild, random.random() < 0.9) for at in range(count)]
+    if random.random() < 0.2:
+        screens[0].curves[random.randrange(3)] = [0, 0]
+    try:
+        least = least_shares(screens)
+    except Refused:
+        least = [5000] * 3
+    pinned = [random.choice([max(n - 1, 0), n, n, random.randint(0, 10000), 10000]) for n in least]
+    seen.update(check(screens, random.choice([None, None, None, 1, 90]), is_vivid, pinned))
+
+assert len(seen) == 7 and min(seen.values()) >= 10, seen
