@@ -12,11 +12,12 @@ import ./shared_screen { Share, SharedScreen, White, white_signal }
 pub type Alignment {
   pub readonly screens: List<Screen>,
   pub readonly is_vivid: Bool,
+  pub readonly pinned: [Share; 3]?,
   pub readonly shared: SharedScreen,
   // There's one for each screen.
   pub readonly reaches: List<Reach>,
 }
-  claim @screens.size > 0 and suits(@shared, @screens, @is_vivid)
+  claim @screens.size > 0 and suits(@shared, @screens, @is_vivid, @pinned)
   claim @reaches.size == @screens.size
   claim every at, screen in @screens { is_reach(@reaches[at], screen, @shared) }
 
@@ -58,11 +59,13 @@ pub fn Alignment.new(
 ) -> Alignment {
   require screens.size > 0
   claim if succeeds { result.screens == screens and result.is_vivid == is_vivid }
+  claim if succeeds { result.pinned == pinned }
   claim if succeeds and white is some(asked) { result.shared.white == asked }
+  claim if succeeds and pinned is some(given) { result.shared.shares == given }
 
   // It's only refused if no shared screen meets the rules, and none that does is brighter.
   claim every other: SharedScreen {
-    if suits(other, screens, is_vivid) and (white is none or white == some(other.white)) {
+    if suits(other, screens, is_vivid, pinned) and (white is none or white == some(other.white)) {
       succeeds and other.white.value() <= result.shared.white.value()
     }
   }
@@ -73,11 +76,11 @@ pub fn Alignment.new(
     else fail CannotAlign.no_luminance
   reaches = screens.map(screen => reach_of(screen, dimmest))
   prove every other: SharedScreen {
-    if suits(other, screens, is_vivid) {
+    if suits(other, screens, is_vivid, pinned) {
       every reach in reaches { covers(reach, other.white) }
     }
   } by {
-    if suits(other, screens, is_vivid) { reaches_decide(other, dimmest, screens, reaches) }
+    if suits(other, screens, is_vivid, pinned) { reaches_decide(other, dimmest, screens, reaches) }
   }
 
   if reaches.any(reach => is_below(reach, dimmest.white)) {
@@ -86,11 +89,15 @@ pub fn Alignment.new(
 
   shared = dimmest.with_white(white else lowest(reaches))
   proof reaches_decide(shared, dimmest, screens, reaches)
-  Alignment { screens, is_vivid, shared, reaches }
+  Alignment { screens, is_vivid, pinned, shared, reaches }
 }
 
 fn choose_shares(screens: [Screen], is_vivid: Bool, pinned: [Share; 3]?) -> [Share; 3] {
   require screens.size > 0
+  claim if succeeds { are_right(result, screens, is_vivid, pinned) }
+  claim every shares: [Share; 3] {
+    if are_right(shares, screens, is_vivid, pinned) { succeeds and result == shares }
+  }
 
   if is_vivid { return pinned else [0; 3] }
   shares = pinned else return find_shares(screens)
@@ -155,14 +162,39 @@ pub spec fn Alignment.is_table_for(self, at: Int, table: Table) -> Bool {
 }
 
 // It's made from the first screen, has the right shares of white, and is within every reach.
-spec fn suits(shared: SharedScreen, screens: [Screen], is_vivid: Bool) -> Bool {
+spec fn suits(
+  shared: SharedScreen,
+  screens: [Screen],
+  is_vivid: Bool,
+  pinned: [Share; 3]?,
+) -> Bool {
   screens.first() == some(shared.first)
-    and are_right(shared.shares, screens, is_vivid)
+    and are_right(shared.shares, screens, is_vivid, pinned)
     and every screen in screens { can_reach(screen, shared, shared.white) }
 }
 
-spec fn are_right(shares: [Share; 3], screens: [Screen], is_vivid: Bool) -> Bool {
-  if is_vivid { shares == [0, 0, 0] } else { are_least(shares, screens, screens[0].matrix) }
+spec fn are_right(
+  shares: [Share; 3],
+  screens: [Screen],
+  is_vivid: Bool,
+  pinned: [Share; 3]?,
+) -> Bool {
+  if pinned is some(given) {
+    shares == given
+      and (is_vivid
+        or not all_start_at_0(screens)
+        or every screen in screens { paling.mixes_lit(screen, screens[0], shares) })
+  } else if is_vivid {
+    shares == [0, 0, 0]
+  } else {
+    are_least(shares, screens, screens[0].matrix)
+  }
+}
+
+spec fn all_start_at_0(screens: [Screen]) -> Bool {
+  every screen in screens {
+    every curve in screen.curves { curve.samples[0] == 0 }
+  }
 }
 
 proof fn reaches_decide(
@@ -182,10 +214,12 @@ proof fn reaches_decide(
   }
 }
 
-// If a screen's curves start at 0, nothing is clipped on it unless the alignment is vivid.
+// If a screen's curves start at 0, nothing is clipped on it unless the alignment is vivid. With
+// pinned shares, the other screens' curves have to start at 0 too.
 pub proof fn nothing_is_clipped(aligned: Alignment, at: Size, table: Table) {
   require not aligned.is_vivid, aligned.is_table_for(at, table)
   require every curve in table.link.target.curves { curve.samples[0] == 0 }
+  require aligned.pinned is none or all_start_at_0(aligned.screens)
   claim table.clipped.is_empty()
 
   prove every signal: Signal { table.link.can_show(signal) } by {
@@ -195,7 +229,7 @@ pub proof fn nothing_is_clipped(aligned: Alignment, at: Size, table: Table) {
 
 proof fn is_never_clipped(link: Link, shared: SharedScreen, signal: Signal) {
   require link.source is :shared(from) and from == shared
-  require paling.mixes_all(link.target, shared.first.matrix, shared.shares)
+  require paling.mixes_lit(link.target, shared.first, shared.shares)
   require can_reach(link.target, shared, shared.white)
   require every curve in link.target.curves { curve.samples[0] == 0 }
   claim link.can_show(signal)
@@ -206,4 +240,26 @@ proof fn is_never_clipped(link: Link, shared: SharedScreen, signal: Signal) {
     paling.white_needs_the_most(link.target, shared, signal, channel)
     prove link.need(signal, channel).denominator == link.need(white_signal, channel).denominator
   }
+}
+
+// Pinned shares are only refused if a screen would clip the shared red, green or blue.
+pub proof fn refused_shares_would_clip(screens: [Screen], shared: SharedScreen, is_vivid: Bool) {
+  require screens.first() == some(shared.first)
+  require not are_right(shared.shares, screens, is_vivid, shared.shares)
+  claim not is_vivid and all_start_at_0(screens)
+  claim any target in screens { clips_a_primary(Link { source: :shared(shared), target }) }
+
+  prove every target in screens {
+    if not paling.mixes_lit(target, shared.first, shared.shares) {
+      clips_a_primary(Link { source: :shared(shared), target })
+    }
+  } by {
+    paling.a_primary_needs_less_than_none(target, shared)
+  }
+}
+
+spec fn clips_a_primary(link: Link) -> Bool {
+  not (link.can_show([65_535, 0, 0])
+    and link.can_show([0, 65_535, 0])
+    and link.can_show([0, 0, 65_535]))
 }

@@ -163,9 +163,10 @@ fn align(files: Profiles, options: Aligning) {
 
   // Each table is from the screen that the profiles share to its own, and goes to its own place.
   claim before storage.save_table(_, table) {
-    any Alignment.new(screens, white, is_vivid) returned made {
+    any Alignment.new(screens, white, is_vivid, pinned) returned made {
       white == options.white
         and is_vivid == options.vivid
+        and pinned == options.pale?.shares
         and read_screens(files) returned screens
         and made.is_table_for(storage.save_table.calls.size, table)
         and table.grid.steps == options.grid

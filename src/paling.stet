@@ -19,6 +19,8 @@ pub fn falls_short(screen: Screen, first: Matrix) -> Bool {
 // Whether these shares leave a color that needs a negative amount on this screen. A primary that
 // the first screen never lights is in no color.
 pub fn needs_more_white(screen: Screen, first: Screen, shares: [Share; 3]) -> Bool {
+  claim result == not mixes_lit(screen, first, shares)
+
   (matrix, curves) = (first.matrix, first.curves)
   (curves[0].brightest() > 0 and not can_mix(screen, matrix, matrix.red, shares[0]))
     or (curves[1].brightest() > 0 and not can_mix(screen, matrix, matrix.green, shares[1]))
@@ -69,6 +71,14 @@ pub spec fn mixes_all(screen: Screen, first: Matrix, shares: [Share; 3]) -> Bool
   mixes(screen, first, first.red, shares[0])
     and mixes(screen, first, first.green, shares[1])
     and mixes(screen, first, first.blue, shares[2])
+}
+
+// The screen mixes each primary that the first one ever lights.
+pub spec fn mixes_lit(screen: Screen, first: Screen, shares: [Share; 3]) -> Bool {
+  (matrix, curves) = (first.matrix, first.curves)
+  (curves[0].brightest() == 0 or mixes(screen, matrix, matrix.red, shares[0]))
+    and (curves[1].brightest() == 0 or mixes(screen, matrix, matrix.green, shares[1]))
+    and (curves[2].brightest() == 0 or mixes(screen, matrix, matrix.blue, shares[2]))
 }
 
 // The screen needs no negative amount of any channel, for the primary with this share of white.
@@ -166,7 +176,7 @@ pub proof fn white_needs_the_most(
   signal: Signal,
   channel: Int,
 ) {
-  require mixes_all(screen, shared.first.matrix, shared.shares), 0 <= channel < 3
+  require mixes_lit(screen, shared.first, shared.shares), 0 <= channel < 3
   claim 0
     <= amount_for(shared.exact_color(signal), screen.matrix, channel).numerator
     <= amount_for(shared.exact_color(white_signal), screen.matrix, channel).numerator
@@ -182,6 +192,48 @@ pub proof fn white_needs_the_most(
   prove 0
     <= mixed_need(screen, shared, signal, channel)
     <= mixed_need(screen, shared, white_signal, channel)
+}
+
+// A lit primary that a screen can't mix is one of the shared screen's colors, if the others go out.
+pub proof fn a_primary_needs_less_than_none(screen: Screen, shared: SharedScreen) {
+  require not mixes_lit(screen, shared.first, shared.shares)
+  require every curve in shared.first.curves { curve.samples[0] == 0 }
+  claim needs_less_than_none(screen, shared, [65_535, 0, 0])
+    or needs_less_than_none(screen, shared, [0, 65_535, 0])
+    or needs_less_than_none(screen, shared, [0, 0, 65_535])
+
+  (matrix, curves, shares) = (shared.first.matrix, shared.first.curves, shared.shares)
+  curve.light_stays_in_range(curves[0])
+  curve.light_stays_in_range(curves[1])
+  curve.light_stays_in_range(curves[2])
+  prove every channel in 0..3 {
+    mixed_need(screen, shared, [65_535, 0, 0], channel)
+        == curves[0].brightest() * needed(screen, matrix, matrix.red, shares[0], channel)
+      and mixed_need(screen, shared, [0, 65_535, 0], channel)
+        == curves[1].brightest() * needed(screen, matrix, matrix.green, shares[1], channel)
+      and mixed_need(screen, shared, [0, 0, 65_535], channel)
+        == curves[2].brightest() * needed(screen, matrix, matrix.blue, shares[2], channel)
+  }
+
+  needs_keep_their_sign(screen, shared, [65_535, 0, 0])
+  needs_keep_their_sign(screen, shared, [0, 65_535, 0])
+  needs_keep_their_sign(screen, shared, [0, 0, 65_535])
+}
+
+spec fn needs_less_than_none(screen: Screen, shared: SharedScreen, signal: Signal) -> Bool {
+  any channel in 0..3 {
+    amount_for(shared.exact_color(signal), screen.matrix, channel).numerator < 0
+  }
+}
+
+proof fn needs_keep_their_sign(screen: Screen, shared: SharedScreen, signal: Signal) {
+  claim every channel in 0..3 {
+    if mixed_need(screen, shared, signal, channel) < 0 {
+      amount_for(shared.exact_color(signal), screen.matrix, channel).numerator < 0
+    }
+  } by {
+    needs_follow_the_lights(screen, shared, signal, channel)
+  }
 }
 
 spec fn mixed_need(screen: Screen, shared: SharedScreen, signal: Signal, channel: Int) -> Int {
