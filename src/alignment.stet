@@ -263,3 +263,22 @@ spec fn clips_a_primary(link: Link) -> Bool {
     and link.can_show([0, 65_535, 0])
     and link.can_show([0, 0, 65_535]))
 }
+
+// Aligning again, with the shares pinned to those that were used, gives the same shared screen.
+// This is only here for its claim, which can't make calls that may fail.
+pub fn aligns_the_same_again(
+  screens: [Screen],
+  white: White?,
+  is_vivid: Bool,
+  pinned: [Share; 3]?,
+) -> Bool {
+  require screens.size > 0
+  claim result
+
+  before = Alignment(screens, white, is_vivid, pinned) catch _ { return true }
+  prove suits(before.shared, screens, is_vivid, before.shared.shares)
+  again = Alignment(screens, white, is_vivid, before.shared.shares) catch _ { return false }
+  prove suits(again.shared, screens, is_vivid, pinned)
+  proof again.shared.white.equals_by_value(before.shared.white)
+  again.shared == before.shared
+}

@@ -181,6 +181,12 @@ fn align(files: Profiles, options: Aligning) {
     }
   }
 
+  // The shares that are reported are those of the alignment that the tables came from.
+  claim Alignment.new.calls.size <= 1
+  claim if succeeds {
+    after Alignment.new(_, _, _, _) returned made { print_alignment(made) returned _ }
+  }
+
   names = files.map(file => storage.table_name(file))
   places = storage.find_places(options.out, names)
   screens = read_screens(files)
@@ -228,6 +234,7 @@ fn read_screens(files: [cli.File]) -> List<Screen> {
 fn print_alignment(aligned: Alignment, names: [Text], tables: [Table], is_summary: Bool) {
   require names.size == aligned.screens.size, tables.size == aligned.screens.size
   claim every table in tables { print_report(table, is_summary) returned _ }
+  claim any Console.print(lines) returned _ { lines == report.shared_lines(aligned.shared) }
 
   Console.print(report.shared_lines(aligned.shared))
   for at, table in tables {

@@ -21,7 +21,13 @@ pub Percentages is FromText {
 }
 
 // It has two decimal places, and no percent sign.
-pub fn percent(share: Share) -> Text { "{share / 100}.{(share % 100).zero_pad(2)}" }
+pub fn percent(share: Share) -> Text {
+  claim read_percent(result) == some(share)
+
+  proof number_reads_back(share / 100, 1)
+  proof number_reads_back(share % 100, 2)
+  "{share / 100}.{(share % 100).zero_pad(2)}"
+}
 
 fn read_percent(text: Str) -> Share? {
   (before_point, after_point) = text.cut('.')

@@ -123,9 +123,24 @@ fn hex_color(signal: Signal) -> Text {
 }
 
 pub fn shared_lines(shared: SharedScreen) -> Text {
+  claim result.bytes.ends_with(added_line(shared.shares))
+
   [red, green, blue] = shared.shares
   added = "red {share_text(red)}, green {share_text(green)}, blue {share_text(blue)}"
   "Shared white: {shared.white} cd/m²\nWhite added: {added}"
+}
+
+spec fn added_line(shares: [Share; 3]) -> [u8] {
+  "\nWhite added: red ".bytes
+    + in_percent(shares[0])
+    + ", green ".bytes
+    + in_percent(shares[1])
+    + ", blue ".bytes
+    + in_percent(shares[2])
+}
+
+spec fn in_percent(share: Share) -> [u8] {
+  decimal(share / 100) + ".".bytes + zero_padded(share % 100, 2) + "%".bytes
 }
 
 fn share_text(share: Share) -> Text { "{percentages.percent(share)}%" }
