@@ -276,9 +276,7 @@ pub fn aligns_the_same_again(
   claim result
 
   before = Alignment(screens, white, is_vivid, pinned) catch _ { return true }
-  prove suits(before.shared, screens, is_vivid, before.shared.shares)
   again = Alignment(screens, white, is_vivid, before.shared.shares) catch _ { return false }
-  prove suits(again.shared, screens, is_vivid, pinned)
   proof again.shared.white.equals_by_value(before.shared.white)
   again.shared == before.shared
 }

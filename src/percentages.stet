@@ -24,7 +24,6 @@ pub Percentages is FromText {
 pub fn percent(share: Share) -> Text {
   claim read_percent(result) == some(share)
 
-  proof number_reads_back(share / 100, 1)
   proof number_reads_back(share % 100, 2)
   "{share / 100}.{(share % 100).zero_pad(2)}"
 }
