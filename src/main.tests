@@ -251,6 +251,44 @@ test "bad or missing measurements make no profile" with scenarios {
   })
 }
 
+const dittos = """
+  red,green,blue,X,Y,Z,note
+  0,0,0,0.1,0.1,0.1,warm
+  64,0,0,2.15,1.15,0.2,"
+  128,0,0,10.35,5.35,0.6,
+  192,0,0,22.65,11.65,1.2,"
+  255,0,0,41.1,21.1,2.1,
+  0,255,0,36.1,72.1,12.1,
+  0,0,255,18.1,7.1,95.1,
+
+  """
+
+test "ditto marks that would hide readings are refused, and nothing is saved" with scenarios {
+  out = each("new.mprf", "desk.mprf")
+  with_desk(() => {
+    write_file("ditto.csv", dittos)
+    before = read_file_bytes(out)
+    reason = "a cell can't hold a line break, but the quote on line 3 isn't closed there"
+    expect run_command("build ditto.csv -o {out}") == refused("ditto.csv: {reason}")
+    expect read_file_bytes(out) == before
+  })
+}
+
+test "quoted cells on one line are read" with scenarios {
+  with_desk(() => {
+    rows = [
+      "red,green,blue,X,Y,Z,note",
+      `0,0,0,0.1,0.1,0.1,"warm, 27"" screen"`,
+      `255,0,0,41.1,21.1,2.1,""""`,
+      `0,255,0,36.1,72.1,12.1,""""`,
+      "0,0,255,18.1,7.1,95.1,",
+    ]
+    write_file("left.csv", rows.map(row => "{row}\r\n").join(""))
+    expect run_command("build left.csv -o left.mprf") == CommandResult {}
+    expect read_file_bytes("left.mprf") == read_file_bytes("desk.mprf")
+  })
+}
+
 test "inspect lists a profile, and refuses a damaged one" with scenarios {
   with_tool(() => {
     add_foreign_tag()
