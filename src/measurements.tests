@@ -167,3 +167,72 @@ test "a cell that isn't a level or a number is refused, with its line" {
   )
   expect calibrate("{fewest}{row}") fails csv.RecordError { line: 6, .. }
 }
+
+// Each row changes the profile, and the later ones could go missing without a refusal.
+fn telling_rows() -> List<Text> {
+  fewest.lines().map(row => copy row) + ["64,0,0,3,2,1", "128,0,0,9,6,1", "192,0,0,21,12,2"]
+}
+
+table Note | typed: Str {
+  empty    | ""
+  word     | "warm"
+  ditto    | `"`
+  quoted   | `"warm, 27"" screen"`
+  opening  | `"warm`
+  closing  | `27"`
+}
+
+table Break | typed: Str {
+  lf        | "\n"
+  cr_lf     | "\r\n"
+  cr        | "\r"
+}
+
+test "whatever the notes hold, every row is read or the file is refused" (
+  notes: [Note; 2],
+  ending: Break,
+) {
+  // The rows from the first note to the second end in the same way.
+  rows = telling_rows()
+  first = each(0..7)
+  second = each(first + 1..8)
+  var text = ""
+  for at, row in rows {
+    note = if at == first { notes[0] } else if at == second { notes[1] } else { Note.empty }
+    text += "{row},{note.typed}{if first <= at < second { ending.typed } else { "\n" }}"
+  }
+
+  built = calibrate(text) catch _ { return }
+  expect built == calibrate(rows.join("\n"))
+}
+
+test "a line break in any cell is refused, with the line where the first such cell opens" (
+  inside: Break,
+  has_cr_lf: Bool,
+  has_blank_lines: Bool,
+  is_closed: Bool,
+) {
+  (row, column) = (each(0..7), each(0..7))
+  ending = if has_cr_lf { "\r\n" } else { "\n" }
+  var text = "\u{feff}", line = 0
+  for at, plain in telling_rows() {
+    if has_blank_lines { text += ending }
+    var cells = plain.split(',').map(cell => "\"{cell}\"") + ["{Note.quoted.typed}"]
+    if at == row { line = text.count("\n") + 1 }
+    if at == row or at == 7 {
+      cells[column] = "\"1{inside.typed}{if is_closed { "\"" } else { "" }}"
+    }
+
+    text += "{cells.join(",")}{ending}"
+  }
+
+  message = {
+    _ = calibrate(text)
+    "it was built"
+  } catch e {
+    "{e}"
+  }
+
+  expect message
+    == "a cell can't hold a line break, but the quote on line {line} isn't closed there"
+}
