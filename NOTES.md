@@ -25,11 +25,14 @@
 12. Running `align` again, with `--pale` set to the shares that it printed, saves the same tables and
     prints the same report.
 13. The "White added" line always gives the shares that the tables were made with.
+14. `build` never silently loses a row of readings inside another row's cell.
 
 ## Other rules
 - `build` over an existing profile replaces its curves and matrix, and its name if one is given. It
   refuses any other file that isn't empty.
 - A reading is taken to twelve decimal places, and refused if it's beyond ±1,000,000 cd/m².
+- A lone CR in a cell is a line break too, though lines are counted by their LFs. A quote that's
+  left open on its line is reported before any other fault in the rows.
 - Repeated readings act exactly as one reading of their mean.
 - Patches that light several channels don't change the profile, and a note counts them as ignored.
   That includes white.

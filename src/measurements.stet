@@ -39,6 +39,7 @@ fn Patch.shows_only(self, channel: Channel, level: Level) -> Bool {
 }
 
 pub type MeasurementError =
+  | open_quote(line: Int)
   | no_black
   | no_full_level(Channel)
   | no_light(Channel)
@@ -47,6 +48,8 @@ pub type MeasurementError =
 pub MeasurementError is Shown {
   fn text(self) -> Text {
     match self {
+      :open_quote(line) =>
+        "a cell can't hold a line break, but the quote on line {line} isn't closed there"
       :no_black => "black (0,0,0) wasn't measured"
       :no_full_level(channel) => "{channel.name} wasn't measured alone at level 255"
       :no_light(channel) => "{channel.name} at level 255 is no brighter than black"
@@ -64,7 +67,21 @@ pub data Calibration {
 }
 
 pub fn calibrate(csv_text: Str) -> Calibration {
+  refuse_open_quotes(csv_text)
   calibrate_patches(csv.decode<Patch>(csv_text, ',', csv.RecordOptions { trim_cells: true }))
+}
+
+// A row is one line. CSV lets a quoted cell run on, and it would take in the rows that follow.
+fn refuse_open_quotes(csv_text: Str) {
+  for at, line in csv_text.lines() {
+    if not line.has('"') { continue }
+
+    // A lone CR breaks a line too. Any other fault in the line is left for `csv.decode` to refuse.
+    (unbroken, _) = line.cut('\r')
+    _ = csv.rows(unbroken, ',') catch e {
+      if e.kind is :unclosed_quote { fail MeasurementError.open_quote(at + 1) }
+    }
+  }
 }
 
 fn calibrate_patches(patches: [Patch]) -> Calibration {
