@@ -973,3 +973,31 @@ test "a table that's read-only is found before any is saved" with scenarios {
     expect_no_align("{align_three} -o other", 1, [message])
   })
 }
+
+fn set_mode(path: Path, mode: Int) {
+  require 0 <= mode <= 0o7777
+
+  file_details.chmod(path, mode) catch e { panic("{e}") }
+}
+
+test "a table in a read-only subfolder is refused before any is saved" with scenarios {
+  is_there = each(true, false)
+  with_three(() => {
+    io.make_folders("other/deep") catch e { panic("{e}") }
+    if is_there { write_file("other/deep/real", unchanging_table) }
+    make_link("deep/real", "other/middle.cube")
+    set_mode("other/deep", 0o555)
+    message = "other/middle.cube: it can't be made or replaced: access is denied"
+    expect_no_align("{align_three} -o other --grid 2", 1, [message])
+  })
+}
+
+test "a folder that can't be written exits with 2, and changes no file" with scenarios {
+  with_three(() => {
+    io.make_folders("other/deep") catch e { panic("{e}") }
+    make_link("deep/real", "other/left.cube")
+    set_mode("other", 0o555)
+    expect_no_align("{align_three} -o other --grid 2", 2, ["other: access is denied"])
+    expect names_in("other/deep").is_empty()
+  })
+}
