@@ -73,7 +73,11 @@
   its line says "this screen sets no limit on white".
 - A reach, and the shared white, are printed without commas, as `--white` takes them.
 - Two tables are one file if they have the same name, or if symbolic or hard links join them.
-- A table's place is also taken by a folder, a pipe, a device, a file that I may not write, or a
-  symbolic link that can't be followed inside the folder.
+- A table's place is also taken by a folder, a pipe, a device, a file that I may not read,
+  write or replace, or a symbolic link that can't be followed inside the folder.
+- The `-o` folder needn't be writable if every table is linked to a subfolder that is.
+- To find out whether it may save a table, `align` begins a save and gives it up, so even a refused
+  run can move a folder's time. For another user's table in another user's sticky folder, it also
+  sets the mode that the table already has.
 - `align` prints its report once every table is saved, so a run that fails while saving prints none.
   If standard output is redirected to one of the tables, the report goes to standard error.

@@ -21,8 +21,14 @@ import ./storage
 import ./tags
 import ./values
 
-// Nothing is written except by these two, and only link and align save a table.
-claim never uses files except [files.read, storage.change_profile, storage.save_table]
+// Nothing is written except by these three, and only link and align save a table.
+claim never uses files except [
+  files.read,
+  storage.change_profile,
+  storage.save_table,
+  storage.rehearse_save,
+]
+
 claim never uses storage.save_table except [link_screens, align]
 
 // Builds monitor profiles from measurements, and links them into color correction tables.
@@ -154,9 +160,9 @@ fn link_screens(first: cli.File, second: cli.File, options: Linking) {
 fn align(files: Profiles, options: Aligning) {
   // Nothing is saved until every check has passed.
   claim before storage.save_table(place, _) {
-    any storage.find_places(folder, _) returned found {
+    any storage.find_slots(folder, _) returned found {
       folder == options.out
-        and found.get(storage.save_table.calls.size) == some(place)
+        and found.get(storage.save_table.calls.size)?.place == some(place)
         and storage.refuse_taken_places(found) returned _
     }
   }
@@ -188,22 +194,22 @@ fn align(files: Profiles, options: Aligning) {
   }
 
   names = files.map(file => storage.table_name(file))
-  places = storage.find_places(options.out, names)
+  slots = storage.find_slots(options.out, names)
   screens = read_screens(files)
   aligned = Alignment(screens, options.white, options.vivid, options.pale?.shares) catch e {
     fail Failure { cause: :refused, messages: e.messages(files.map(file => copy file.text())) }
   }
 
-  storage.refuse_taken_places(places)
-  is_output_taken = places.any(place => storage.is_standard_output(place))
+  storage.refuse_taken_places(slots)
+  is_output_taken = slots.any(slot => storage.is_standard_output(slot.place))
 
   // All are made before any is saved, and saved before anything is printed. So a run that's stopped
   // early, even by `| head`, is unlikely to leave some new and some old.
   tables = aligned.tables(Grid { steps: options.grid })
-  for at, place in places {
+  for at, slot in slots {
     invariant every storage.save_table(_, table) returned _ { tables.has(table) }
 
-    storage.save_table(place, tables[at])
+    storage.save_table(slot.place, tables[at])
   }
 
   if is_output_taken {

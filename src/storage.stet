@@ -5,7 +5,7 @@ import cli
 import file_details
 import io
 import system
-import unix { FileInfo }
+import unix { FileInfo, Process }
 import ./changes { Change, WouldBlock }
 import ./cube
 import ./failure { Failure, file_error, refusal }

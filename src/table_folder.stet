@@ -8,19 +8,23 @@ pub fn table_name(profile_file: cli.File) -> Text {
   "{system.decode_file_name(name.bytes).trim_suffix(".mprf")}.cube"
 }
 
-// Returns each table's place. It fails if there's no such folder, or if two would be one file.
-pub fn find_places(folder: cli.File, names: [Text]) -> List<Place> {
+// A table's place, and the folder or subfolder that holds it.
+pub data Slot { place: Place, parent: Path }
+
+// Returns each table's slot. It fails if the folder is missing, if it's to hold a table and can't
+// be written, or if two tables would be one file.
+pub fn find_slots(folder: cli.File, names: [Text]) -> List<Slot> {
   claim if succeeds { result.size == names.size }
 
   {
     path = folder.path()
     require_folder(path)
-    places = names.map(name => place_in(path, name))
-    for at, later in places {
-      for earlier in places[..at] { refuse_if_one_file(earlier, later) }
+    slots = names.map(name => slot_in(path, name))
+    for at, later in slots {
+      for earlier in slots[..at] { refuse_if_one_file(earlier.place, later.place) }
     }
 
-    places
+    slots
   } catch io.Error(e) {
     fail file_error(e)
   }
@@ -32,9 +36,15 @@ fn require_folder(path: Path) {
 }
 
 // A symbolic link that can't be followed stays as the place, and is refused later.
-fn place_in(folder: Path, name: Str) -> Place {
-  path = inside(folder, name)
-  Place { path: follow_links(folder, name) catch _ { path }, name: path.display() }
+fn slot_in(folder: Path, name: Str) -> Slot {
+  below = follow_links(folder, name) catch _ { copy name }
+  place = Place { path: inside(folder, below), name: inside(folder, name).display() }
+  if below.cut_last('/') is (subfolder, some(_)) {
+    return Slot { place, parent: inside(folder, subfolder) }
+  }
+
+  if FileInfo.check_access(folder, :write) is :failed(reason) { fail io.error(folder, reason) }
+  Slot { place, parent: folder }
 }
 
 // As many as Linux follows.
@@ -42,11 +52,11 @@ const max_links = 40
 
 // Returns where a name leads in the folder, even if there's nothing there yet. A save won't follow
 // a symbolic link that the command line doesn't name.
-fn follow_links(folder: Path, name: Str) -> Path {
+fn follow_links(folder: Path, name: Str) -> Text {
   var below: Text = name
   for _ in 0..=max_links {
     path = inside(folder, below)
-    if file_details.metadata(path, false)?.kind != some(:link) { return path }
+    if file_details.metadata(path, false)?.kind != some(:link) { return below }
 
     target = system.decode_file_name(file_details.link_target(path))
     parent = if below.cut_last('/') is (before, some(_)) { before } else { "." }
@@ -80,17 +90,20 @@ fn refuse_if_one_file(a: Place, b: Place) {
 }
 
 // Fails with a message for each place that a table may not take.
-pub fn refuse_taken_places(places: [Place]) {
+pub fn refuse_taken_places(slots: [Slot]) {
   claim if succeeds {
-    every place in places { refuse_if_taken(place) returned _ }
+    every slot in slots { refuse_if_taken(slot.place) returned _ }
   }
 
-  failure.check_each(places.size, at => {
+  failure.check_each(slots.size, at => {
+    place = slots[at].place
     {
-      refuse_if_unwritable(places[at])
-      refuse_if_taken(places[at])
+      refuse_if_unwritable(place)
+      refuse_if_taken(place)
+      rehearse_save(slots[at])
     } catch io.Error(e) {
-      fail file_error(e)
+      if e.reason is not :denied | :read_only { fail file_error(e) }
+      fail refusal("{place.name}: it can't be made or replaced: {e.reason}")
     }
   })
 }
@@ -106,4 +119,28 @@ fn refuse_if_unwritable(place: Place) {
   if FileInfo.check_access(place.path, :write) is :failed(reason) {
     fail refusal("{place.name}: it can't be written: {reason}")
   }
+}
+
+type Rehearsed {}
+
+const sticky_bit = 0o1000
+
+// Fails if the user's permissions would stop a save, and leaves the file as it was.
+pub fn rehearse_save(slot: Slot) {
+  claim never uses files except [files.read, io.save_with, file_details.chmod]
+  claim io.save_with never returned _
+  claim before file_details.chmod(path, mode) {
+    last file_details.metadata(path, _) returned some(found) and found.mode == mode
+  }
+
+  // A save that's given up at once has tried all but the rename that ends it.
+  path = slot.place.path
+  io.save_with(path, _ => { fail Rehearsed {} }) catch Rehearsed(_) {}
+
+  // In a sticky folder of someone else's, that rename needs the rights of the file's owner, which
+  // root usually has. So does setting the mode that the file already has.
+  parent = file_details.metadata(slot.parent, true) else fail io.error(slot.parent, :missing)
+  if parent.mode & sticky_bit == 0 or parent.user == Process.user() { return }
+  found = file_details.metadata(path, false) else return
+  if found.user != Process.user() { file_details.chmod(path, found.mode) }
 }
