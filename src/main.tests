@@ -1001,3 +1001,30 @@ test "a folder that can't be written exits with 2, and changes no file" with sce
     expect names_in("other/deep").is_empty()
   })
 }
+
+const already_saved = "monlink: already saved, so the tables may not agree: "
+
+test "a refusal after a save ends with the tables that were saved" with scenarios {
+  with_three(() => {
+    var endings = Set<Text>()
+    for operation in 1..=400 {
+      out = "out{operation}"
+      io.make_folders("./{out}") catch e { panic("{e}") }
+      (result, arrival) = sim.pause_at_file_operation(
+        operation,
+        1m,
+        () => run_command("{align_three} -o {out} --grid 2"),
+        _ => write_file("{out}/right.cube", "TITLE"),
+      )
+
+      if arrival is none { break }
+      if read_file("{out}/middle.cube") is not none and result.exit_code != 0 {
+        expect result.exit_code == 1
+        endings.add(result.stderr.replace("{out}/", ""))
+      }
+    }
+
+    expect endings.keys()
+      == ["{not_replaced("right.cube").stderr}{already_saved}left.cube, middle.cube\n"]
+  })
+}
