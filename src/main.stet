@@ -158,13 +158,16 @@ fn link_screens(first: cli.File, second: cli.File, options: Linking) {
 }
 
 fn align(files: Profiles, options: Aligning) {
-  // Nothing is saved until every check has passed.
+  // Nothing is saved until every place has been checked, since the tables were worked out.
   claim before storage.save_table(place, _) {
-    any storage.find_slots(folder, _) returned found {
-      folder == options.out
-        and found.get(storage.save_table.calls.size)?.place == some(place)
-        and storage.refuse_taken_places(found) returned _
-    }
+    Alignment.tables returned _
+      and after Alignment.tables(_, _) returned _ {
+        any storage.find_slots(folder, _) returned found {
+          folder == options.out
+            and found.get(storage.save_table.calls.size)?.place == some(place)
+            and storage.refuse_taken_places(found) returned _
+        }
+      }
   }
 
   // Each table is from the screen that the profiles share to its own, and goes to its own place.

@@ -1028,3 +1028,56 @@ test "a refusal after a save ends with the tables that were saved" with scenario
       == ["{not_replaced("right.cube").stderr}{already_saved}left.cube, middle.cube\n"]
   })
 }
+
+// Checks that a failed run's last line, and no other, names just these tables, if there are any.
+fn expect_named(result: CommandResult, saved: [Text]) {
+  lines = result.stderr.lines()
+  expect lines.count(line => line.contains("already saved")) == min(saved.size, 1)
+  if not saved.is_empty() { expect lines.last() == "{already_saved}{saved.join(", ")}" }
+}
+
+const table_names: List<Text> = ["left.cube", "middle.cube", "right.cube"]
+
+test "however the disk fails, align names just the tables that it saved" with scenarios {
+  has_old_tables = each(false, true)
+  with_three(() => {
+    command = "{align_three} -o . --grid 2"
+    if has_old_tables { expect run_command("{command} --white 50").exit_code == 0 }
+    before = table_names.map(name => read_file(name))
+    result = simulate(only: [:error], () => run_command(command))
+    var changed = List<Text>()
+    for at, name in table_names {
+      if read_file(name) != before[at] { changed.push(name) }
+    }
+
+    if result.exit_code == 0 {
+      expect changed == table_names and result.stderr.is_empty()
+    } else {
+      expect result.exit_code == 2
+      expect_named(result, changed)
+    }
+  })
+}
+
+test "whenever a place is taken, align names just the tables that it saved" with scenarios {
+  taken = each(table_names)
+  with_three(() => {
+    for operation in 1..=400 {
+      out = "out{operation}"
+      io.make_folders("./{out}") catch e { panic("{e}") }
+      (result, arrival) = sim.pause_at_file_operation(
+        operation,
+        1m,
+        () => run_command("{align_three} -o {out} --grid 2"),
+        _ => write_file("{out}/{taken}", "TITLE"),
+      )
+
+      if arrival is none { return }
+      if result.exit_code == 0 { continue }
+      expect result.exit_code == 1 and read_file("{out}/{taken}") == "TITLE"
+      expect_named(result, names_in("./{out}").filter(name => name != taken))
+    }
+
+    panic("some operations were left out")
+  })
+}
