@@ -26,6 +26,7 @@
     prints the same report.
 13. The "White added" line always gives the shares that the tables were made with.
 14. `build` never silently loses a row of readings inside another row's cell.
+15. An `align` that exits with 1 or 2 has changed no file, or names every table that it saved.
 
 ## Other rules
 - `build` over an existing profile replaces its curves and matrix, and its name if one is given. It
@@ -81,3 +82,9 @@
   sets the mode that the table already has.
 - `align` prints its report once every table is saved, so a run that fails while saving prints none.
   If standard output is redirected to one of the tables, the report goes to standard error.
+- A place that's taken while the tables are worked out is judged as if it had been from the start.
+- The "already saved" line names the tables as the report does, without their folder. It includes one
+  whose save failed after it had taken its place. If a failing disk won't say whether it had, rule 15
+  wins: the table is named, after a line which says that there's no telling.
+- If `align`'s report is lost, it exits with 101, and that line names every table. A closed pipe, as
+  after `| head`, isn't an error: it ends `align` quietly, with every table saved.

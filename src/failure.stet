@@ -4,10 +4,26 @@ import io
 pub table Cause | exit_code: u8 {
   refused       | 1
   file_error    | 2
+  lost_output   | 101
 }
 
-// Each message is one line for the user.
-pub data Failure { cause: Cause, messages: List<Text> }
+pub data Failure {
+  cause: Cause,
+  // Each is one line for the user.
+  messages: List<Text>,
+  // A table's save failed, but the table had taken its place, or the disk won't say.
+  is_table_in_place: Bool = false,
+}
+
+// Ends the messages with the tables that had been saved, if there are any.
+pub fn Failure.after_saving(take self, names: [Text]) -> Failure {
+  if not names.is_empty() { @messages.push(already_saved(names)) }
+  self
+}
+
+pub fn already_saved(names: [Text]) -> Text {
+  "already saved, so the tables may not agree: {names.join(", ")}"
+}
 
 pub fn refusal(take message: Text) -> Failure { Failure { cause: :refused, messages: [message] } }
 

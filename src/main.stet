@@ -4,7 +4,7 @@ must only panic explicitly
 import cli
 import codec
 import io
-import system
+import system { Stdout }
 import ./alignment { Alignment }
 import ./changes { Change, NoSuchTag }
 import ./failure { Failure, refusal }
@@ -190,6 +190,13 @@ fn align(files: Profiles, options: Aligning) {
     }
   }
 
+  // If it fails after any table was saved, its last message names them all.
+  claim if fails Failure(stopped) and saved_count() > 0 {
+    any storage.find_slots(_, names) returned _ {
+      stopped.messages.last() == failure.already_saved(names[..saved_count()])
+    }
+  }
+
   // The shares that are reported are those of the alignment that the tables came from.
   claim Alignment.new.calls.size <= 1
   claim if succeeds {
@@ -197,28 +204,49 @@ fn align(files: Profiles, options: Aligning) {
   }
 
   names = files.map(file => storage.table_name(file))
-  slots = storage.find_slots(options.out, names)
+  first_slots = storage.find_slots(options.out, names)
   screens = read_screens(files)
   aligned = Alignment(screens, options.white, options.vivid, options.pale?.shares) catch e {
     fail Failure { cause: :refused, messages: e.messages(files.map(file => copy file.text())) }
   }
 
-  storage.refuse_taken_places(slots)
-  is_output_taken = slots.any(slot => storage.is_standard_output(slot.place))
+  storage.refuse_taken_places(first_slots)
 
   // All are made before any is saved, and saved before anything is printed. So a run that's stopped
   // early, even by `| head`, is unlikely to leave some new and some old.
   tables = aligned.tables(Grid { steps: options.grid })
+
+  // That can take minutes, so look at the folder again.
+  slots = storage.find_slots(options.out, names)
+  storage.refuse_taken_places(slots)
+  is_output_taken = slots.any(slot => storage.is_standard_output(slot.place))
   for at, slot in slots {
     invariant every storage.save_table(_, table) returned _ { tables.has(table) }
 
-    storage.save_table(slot.place, tables[at])
+    storage.save_table(slot.place, tables[at]) catch stopped {
+      fail stopped.after_saving(names[..if stopped.is_table_in_place { at + 1 } else { at }])
+    }
   }
 
   if is_output_taken {
     with Console = ErrorConsole {} { print_alignment(aligned, names, tables, options.summary) }
   } else {
     print_alignment(aligned, names, tables, options.summary)
+  }
+
+  if Stdout.flush() is :failed(reason) {
+    lost = Failure { cause: :lost_output, messages: ["the report couldn't be printed: {reason}"] }
+    fail lost.after_saving(names)
+  }
+}
+
+// A save that failed counts if it left its table in place.
+spec fn saved_count() -> Int {
+  tried = storage.save_table.calls.size
+  if any storage.save_table(_, _) failed stopped { not stopped.is_table_in_place } {
+    tried - 1
+  } else {
+    tried
   }
 }
 

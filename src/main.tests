@@ -1047,13 +1047,16 @@ test "however the disk fails, align names just the tables that it saved" with sc
     result = simulate(only: [:error], () => run_command(command))
     var changed = List<Text>()
     for at, name in table_names {
-      if read_file(name) != before[at] { changed.push(name) }
+      // If the disk fails again as align looks at a failed save, it says so, and names that table.
+      is_in_doubt = result.stderr.contains("{name}: there's no telling whether it was saved\n")
+      if read_file(name) != before[at] or is_in_doubt { changed.push(name) }
     }
 
     if result.exit_code == 0 {
       expect changed == table_names and result.stderr.is_empty()
     } else {
-      expect result.exit_code == 2
+      is_report_lost = result.stderr.starts_with("monlink: the report couldn't be printed: ")
+      expect result.exit_code == if is_report_lost { 101 } else { 2 }
       expect_named(result, changed)
     }
   })

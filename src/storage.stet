@@ -5,7 +5,7 @@ import cli
 import file_details
 import io
 import system
-import unix { FileInfo, Process }
+import unix { FileInfo, Metadata, Process }
 import ./changes { Change, WouldBlock }
 import ./cube
 import ./failure { Failure, file_error, refusal }
@@ -85,17 +85,37 @@ pub fn save_table(place: Place, table: Table) {
   claim before cube.write(written, _) { written == table }
   claim if succeeds { io.save_or_print returned _ }
 
+  var old_file: Metadata? = none, is_written = false
   {
     refuse_if_taken(place)
     io.save_or_print(place.path, add => {
       cube.write(table, add)
+      old_file = file_details.metadata(place.path, true)
 
       // A file may have arrived there since. Failing here leaves it in place.
       refuse_if_taken(place)
+      is_written = true
     })
   } catch io.Error(e) {
-    fail file_error(e)
+    fail if is_written { late_failure(e, place, old_file) } else { file_error(e) }
   }
+}
+
+// A save can fail after its rename, as when it syncs the folder, and its error doesn't say so.
+fn late_failure(error: io.Error, place: Place, old_file: Metadata?) -> Failure {
+  var stopped = file_error(error)
+  stopped.is_table_in_place = has_new_table(place, old_file) catch _ {
+    stopped.messages.push("{place.name}: there's no telling whether it was saved")
+    true
+  }
+
+  stopped
+}
+
+fn has_new_table(place: Place, old_file: Metadata?) -> Bool {
+  found = file_details.metadata(place.path, true) else return false
+  if old_file is some(before) and found.is_same_file(before) { return false }
+  first_bytes(place.path).starts_with(cube.mark)
 }
 
 // At the latest look, there was nothing to lose there: no bytes, one of monlink's tables, or a

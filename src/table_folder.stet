@@ -102,7 +102,7 @@ pub fn refuse_taken_places(slots: [Slot]) {
       refuse_if_taken(place)
       rehearse_save(slots[at])
     } catch io.Error(e) {
-      if e.reason is not :denied | :read_only { fail file_error(e) }
+      if not is_forbidden(e.reason) { fail file_error(e) }
       fail refusal("{place.name}: it can't be made or replaced: {e.reason}")
     }
   })
@@ -117,9 +117,13 @@ fn refuse_if_unwritable(place: Place) {
 
   if found.kind is not :file { fail refusal("{place.name}: it isn't a regular file") }
   if FileInfo.check_access(place.path, :write) is :failed(reason) {
+    if not is_forbidden(reason) { fail io.error(place.path, reason) }
     fail refusal("{place.name}: it can't be written: {reason}")
   }
 }
+
+// Any other reason, such as a failing disk, is a file error and not a refusal.
+fn is_forbidden(reason: system.FsError) -> Bool { reason is :denied | :read_only }
 
 type Rehearsed {}
 

@@ -1,7 +1,7 @@
 #!/usr/bin/env python3
 """Gets in `align`'s way while it works out its tables, and when it prints its report.
 
-A simulated machine takes no time to work them out, and its output is never lost.
+A simulated machine takes no time to work them out, and doesn't show what the runtime prints last.
 """
 import os
 import pathlib
