@@ -1084,3 +1084,30 @@ test "whenever a place is taken, align names just the tables that it saved" with
     panic("some operations were left out")
   })
 }
+
+test "a lifted curve doesn't let too little white through" with scenarios {
+  with_three(() => {
+    expect run_command("set middle.mprf rcrv 0.001 1") == CommandResult {}
+    command = "{align_three} -o other --grid 2 --summary --pale"
+    advice = "use at least --pale 5.27,0.00,0.00, or --vivid"
+    expect_no_align("{command} 5.26,0,0", 1, ["right.mprf: this screen needs more white; {advice}"])
+
+    (red, clipped, options) = each(("5.27", 0, ""), ("5.26", 2, "--vivid"))
+    expect run_command("{command} {red},0,0 {options}") == CommandResult {
+      stdout: """
+        Shared white: 80 cd/m²
+        White added: red {red}%, green 0.00%, blue 0.00%
+
+        left.cube: this screen can reach 100 cd/m²
+        Clipped to this screen's range: 0 of 8 sampled colors.
+
+        middle.cube: this screen can reach 80 cd/m²
+        Clipped to this screen's range: 4 of 8 sampled colors.
+
+        right.cube: this screen can reach 120 cd/m²
+        Clipped to this screen's range: {clipped} of 8 sampled colors.
+
+        """,
+    }
+  })
+}
