@@ -181,19 +181,11 @@ spec fn are_right(
 ) -> Bool {
   if pinned is some(given) {
     shares == given
-      and (is_vivid
-        or not all_start_at_0(screens)
-        or every screen in screens { paling.mixes_lit(screen, screens[0], shares) })
+      and (is_vivid or every screen in screens { paling.mixes_lit(screen, screens[0], shares) })
   } else if is_vivid {
     shares == [0, 0, 0]
   } else {
     are_least(shares, screens, screens[0].matrix)
-  }
-}
-
-spec fn all_start_at_0(screens: [Screen]) -> Bool {
-  every screen in screens {
-    every curve in screen.curves { curve.samples[0] == 0 }
   }
 }
 
@@ -214,12 +206,10 @@ proof fn reaches_decide(
   }
 }
 
-// If a screen's curves start at 0, nothing is clipped on it unless the alignment is vivid. With
-// pinned shares, the other screens' curves have to start at 0 too.
+// If a screen's curves start at 0, nothing is clipped on it unless the alignment is vivid.
 pub proof fn nothing_is_clipped(aligned: Alignment, at: Size, table: Table) {
   require not aligned.is_vivid, aligned.is_table_for(at, table)
   require every curve in table.link.target.curves { curve.samples[0] == 0 }
-  require aligned.pinned is none or all_start_at_0(aligned.screens)
   claim table.clipped.is_empty()
 
   prove every signal: Signal { table.link.can_show(signal) } by {
@@ -242,11 +232,27 @@ proof fn is_never_clipped(link: Link, shared: SharedScreen, signal: Signal) {
   }
 }
 
-// Pinned shares are only refused if a screen would clip the shared red, green or blue.
+// Pinned shares are taken just if each is at least the least one, or its primary is never lit.
+pub proof fn only_less_than_the_least_is_refused(
+  screens: [Screen],
+  pinned: [Share; 3],
+  least: [Share; 3],
+) {
+  require screens.size > 0, are_least(least, screens, screens[0].matrix)
+  claim are_right(pinned, screens, false, pinned) == every channel in 0..3 {
+    pinned[channel] >= least[channel] or screens[0].curves[channel].brightest() == 0
+  }
+
+  paling.enough_is_at_least_the_least(screens, screens[0], pinned, least)
+}
+
+// If the first screen's curves start at 0, pinned shares are only refused if a screen would clip
+// the shared red, green or blue.
 pub proof fn refused_shares_would_clip(screens: [Screen], shared: SharedScreen, is_vivid: Bool) {
   require screens.first() == some(shared.first)
   require not are_right(shared.shares, screens, is_vivid, shared.shares)
-  claim not is_vivid and all_start_at_0(screens)
+  require every curve in shared.first.curves { curve.samples[0] == 0 }
+  claim not is_vivid
   claim any target in screens { clips_a_primary(Link { source: :shared(shared), target }) }
 
   prove every target in screens {

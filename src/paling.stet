@@ -273,3 +273,21 @@ pub proof fn least_is_at_most_all(shares: [Share; 3], screens: [Screen], first: 
     all_white_is_enough_if_any_is(screen, first, shares)
   }
 }
+
+pub proof fn enough_is_at_least_the_least(
+  screens: [Screen],
+  first: Screen,
+  shares: [Share; 3],
+  least: [Share; 3],
+) {
+  require are_least(least, screens, first.matrix)
+  claim (every screen in screens { mixes_lit(screen, first, shares) }) == every channel in 0..3 {
+    shares[channel] >= least[channel] or first.curves[channel].brightest() == 0
+  }
+
+  matrix = first.matrix
+  least_is_at_most_all(least, screens, matrix)
+  more_white_is_still_enough(screens, matrix, matrix.red)
+  more_white_is_still_enough(screens, matrix, matrix.green)
+  more_white_is_still_enough(screens, matrix, matrix.blue)
+}

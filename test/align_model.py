@@ -74,8 +74,8 @@ def typed(shares):
     return ",".join(f"{share / 100:.2f}" for share in shares)
 
 
-def may_clip(screens, is_vivid):
-    return is_vivid or any(curve[0] > 0 for screen in screens for curve in screen.curves)
+def may_clip(screen, is_vivid):
+    return is_vivid or any(curve[0] > 0 for curve in screen.curves)
 
 
 def shared_screen(screens, wanted, is_vivid, pinned):
@@ -86,8 +86,8 @@ def shared_screen(screens, wanted, is_vivid, pinned):
         [own + Fraction(share, 10000) * added for own, added in zip(primary, white)]
         for primary, share in zip(first.primaries, shares)
     ])
-    if pinned and not may_clip(screens, is_vivid):
-        colors = [color(paler, signal) for signal in SIGNALS]
+    if pinned and not is_vivid:
+        colors = [primary for primary, curve in zip(paler.primaries, first.curves) if any(curve)]
         if under := [s.name for s in screens if any(min(amounts(s, xyz)) < 0 for xyz in colors)]:
             advice = f"--pale {typed(least_shares(screens))},"
             raise Refused("too little white", [(name, advice) for name in under])
@@ -173,8 +173,8 @@ def check(screens, wanted, is_vivid, pinned=None):
         check_table(shared, screen, reaches[screen.name], "screen" + report)
         for screen, report in zip(screens, reports, strict=True)
     ]
-    if not may_clip(screens, is_vivid):
-        assert "clipped" not in outcomes
+    for screen, outcome in zip(screens, outcomes):
+        assert outcome != "clipped" or may_clip(screen, is_vivid)
 
     # With the shares that it printed, it saves and prints the same again.
     tables = take_tables(screens)
