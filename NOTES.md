@@ -1,11 +1,7 @@
 # Notes
 
 ## Open questions about the spec
-- What should `--pale` do with too little white, without `--vivid`? Its ticket says to add the shares
-  "with or without `--vivid`", but that can clip colors, which rule 10 forbids and the ticket doesn't
-  lift. For now the rule wins on just those inputs: if every curve of every screen starts at 0 and a
-  color would be clipped, `align` refuses, with 1, and gives the least shares. If any curve starts
-  above 0, the rule doesn't apply, so the shares are added and what's clipped is reported.
+None.
 
 ## What must always hold
 1. Editing one tag never changes another, even one that shared its bytes.
@@ -20,7 +16,7 @@
    monlink's own tables.
 8. A build never turns a profile that can be linked into one that can't.
 9. A measured white that's more than 5% off is never saved without a warning.
-10. If every curve starts at 0, `align` without `--vivid` clips nothing on any screen.
+10. `align` without `--vivid` clips nothing on a screen whose own curves start at 0.
 11. An `align` that's refused for what it was given changes no file.
 12. Running `align` again, with `--pale` set to the shares that it printed, saves the same tables and
     prints the same report.
@@ -67,7 +63,7 @@
   can't be linked, colors that can't be shared, a white that can't be, and places that are taken.
   It names every profile or table that has the first of those problems.
 - Too little white in `--pale` counts as colors that can't be shared. The refusal names each screen
-  that would clip, or, if even 100% isn't enough for some, those.
+  that needs more, or, if even 100% isn't enough for some, those.
 - A share in `--pale` may have leading zeros. Any share will do for a primary that the first screen
   never lights, since its curve stays at 0.
 - A screen that needs none of any channel for the shared white, or less than none, has no reach, and

@@ -37,7 +37,7 @@ pub fn CannotAlign.messages(self, names: [Text]) -> List<Text> {
         lines.push("{name}: this screen can't show the first's colors, even with 100% white added")
       }
       :too_little_white(need_more, least) => if need_more.get(at) == true {
-        lines.push("{name}: this screen would clip colors; use at least --pale {least}, or --vivid")
+        lines.push("{name}: this screen needs more white; use at least --pale {least}, or --vivid")
       }
       :no_luminance => if at == 0 { lines.push("{name}: white has no positive luminance") }
       :too_dim(needed, reaches) => if reaches.get(at) is some(some(reach))
@@ -101,13 +101,9 @@ fn choose_shares(screens: [Screen], is_vivid: Bool, pinned: [Share; 3]?) -> [Sha
 
   if is_vivid { return pinned else [0; 3] }
   shares = pinned else return find_shares(screens)
-
-  // If every curve starts at 0, nothing may be clipped, whoever chose the shares.
-  if screens.all(screen => screen.curves.all(curve => curve.darkest() == 0)) {
-    need_more = screens.map(screen => needs_more_white(screen, screens[0], shares))
-    if need_more.has(true) {
-      fail CannotAlign.too_little_white(need_more, Percentages { shares: find_shares(screens) })
-    }
+  need_more = screens.map(screen => needs_more_white(screen, screens[0], shares))
+  if need_more.has(true) {
+    fail CannotAlign.too_little_white(need_more, Percentages { shares: find_shares(screens) })
   }
 
   shares

@@ -88,11 +88,20 @@ fn even_with_curve(channel: tags.Channel, samples: [i32]) -> Screen {
   Screen.from_profile(profile)
 }
 
-test "too little white is added if any curve starts above 0" {
-  raised = even_with_curve(each(tags.Channel.all), [1, 100_000_000])
-  aligned =
-    Alignment([even(10_000_000), screen_of(greenish_red), raised], none, false, [2499, 0, 0])
-  expect aligned.shared.shares == [2499, 0, 0] and clipped_counts(aligned)[1] == 2
+test "too little white is refused, whatever any curve starts at" {
+  raised = even_with_curve(each(tags.Channel.all), [i32(each(1, 50_000_000)), 100_000_000])
+  (first, last) = each((raised, even(10_000_000)), (even(10_000_000), raised))
+  screens = [first, screen_of(greenish_red), last]
+  expect Alignment(screens, none, false, [2499, 0, 0]) fails :too_little_white(
+    [false, true, false],
+    Percentages { shares: [2500, 0, 0] },
+  )
+  expect clipped_counts(Alignment(screens, none, false, [2500, 0, 0]))[1] == 0
+  expect Alignment([first, even(-10_000_000), last], none, false, [10_000; 3]) fails :too_dull([
+    false,
+    true,
+    false,
+  ])
 }
 
 test "any share will do for a primary that's never lit" {

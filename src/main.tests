@@ -749,7 +749,7 @@ test "too little white is refused without --vivid, and clips with it" with scena
   with_three(() => {
     command = "{align_three} -o other --pale 5.26,1,1 --grid 2"
     advice = "use at least --pale 5.27,0.00,0.00, or --vivid"
-    expect_no_align(command, 1, ["right.mprf: this screen would clip colors; {advice}"])
+    expect_no_align(command, 1, ["right.mprf: this screen needs more white; {advice}"])
 
     lines = run_command("{command} --vivid").stdout.lines()
     expect lines[1] == "White added: red 5.26%, green 1.00%, blue 1.00%"
