@@ -23,7 +23,7 @@ def cpu_seconds(process):
 def align_despite(out, interfere):
     """Calls `interfere` after align's first checks and before its saves. No file may change."""
     pipe = subprocess.PIPE
-    with subprocess.Popen(align_command(out, 100), stdout=pipe, stderr=pipe, text=True) as process:
+    with subprocess.Popen(align_command(out, 64), stdout=pipe, stderr=pipe, text=True) as process:
         while cpu_seconds(process) < 0.1:
             assert process.poll() is None
             time.sleep(0.005)
