@@ -107,6 +107,12 @@ rm tables/twin.cube
 mkfifo tables/twin.cube
 expect_exit 1 timeout 60 "$PROGRAM" align wide.mprf twin.mprf -o tables
 test "$(ls -A tables)" = twin.cube
+for broken in "$PWD/tables/old/" "$PWD/tables/old/." old/ old/.; do
+  ln -sf "$broken" tables/twin.cube
+  expect_exit 1 "$PROGRAM" align wide.mprf twin.mprf -o tables
+  echo "monlink: tables/twin.cube: it's a link that can't be followed inside the folder" | cmp - err
+  test "$(ls -A tables)" = twin.cube
+done
 ln -sf "$PWD/tables/real" tables/twin.cube
 expect_exit 0 "$PROGRAM" align wide.mprf twin.mprf -o tables
 cmp tables/wide.cube tables/real
