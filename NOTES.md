@@ -23,6 +23,7 @@ None.
 13. The "White added" line always gives the shares that the tables were made with.
 14. `build` never silently loses a row of readings inside another row's cell.
 15. An `align` that exits with 1 or 2 has changed no file, or names every table that it saved.
+16. After an `align` succeeds, each table opens by the name that the report gives.
 
 ## Other rules
 - `build` over an existing profile replaces its curves and matrix, and its name if one is given. It

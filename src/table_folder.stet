@@ -56,9 +56,17 @@ fn follow_links(folder: Path, name: Str) -> Text {
   var below: Text = name
   for _ in 0..=max_links {
     path = inside(folder, below)
-    if file_details.metadata(path, false)?.kind != some(:link) { return below }
+    if file_details.metadata(path, false)?.kind != some(:link) {
+      // This fails if that took too many links, counting those to folders on the way.
+      _ = file_details.metadata(inside(folder, name), true)
+      return below
+    }
 
     target = system.decode_file_name(file_details.link_target(path))
+
+    // Such a target can only be a folder, though `relative_path_of` would drop its ending.
+    if target.ends_with("/") or target.ends_with("/.") { fail io.error(path, :is_folder) }
+
     parent = if below.cut_last('/') is (before, some(_)) { before } else { "." }
     next = if target.starts_with("/") {
       folder.relative_path_of(target)
