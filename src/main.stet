@@ -222,6 +222,7 @@ fn align(files: Profiles, options: Aligning) {
   is_output_taken = slots.any(slot => storage.is_standard_output(slot.place))
   for at, slot in slots {
     invariant every storage.save_table(_, table) returned _ { tables.has(table) }
+    invariant saved_count() == at
 
     storage.save_table(slot.place, tables[at]) catch stopped {
       fail stopped.after_saving(names[..if stopped.is_table_in_place { at + 1 } else { at }])
@@ -235,6 +236,7 @@ fn align(files: Profiles, options: Aligning) {
   }
 
   if Stdout.flush() is :failed(reason) {
+    prove names[..saved_count()] == names
     lost = Failure { cause: :lost_output, messages: ["the report couldn't be printed: {reason}"] }
     fail lost.after_saving(names)
   }
