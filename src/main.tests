@@ -1111,3 +1111,43 @@ test "a lifted curve doesn't let too little white through" with scenarios {
     }
   })
 }
+
+test "link prints a line for each clipped color, and then their count" with scenarios {
+  with_three(() => {
+    expect run_command("link left.mprf right.mprf -o right.cube --grid 2") == CommandResult {
+      stdout: """
+        color    sent as  out of range, as a share of the channel's full light
+        #ff0000  #eb0000  green 4.17% under
+        #ff00ff  #eb00eb  green 4.17% under
+
+        Clipped to the second screen's range: 2 of 8 sampled colors.
+
+        """,
+    }
+  })
+}
+
+test "inspect and get show what's left after curves that shared bytes are edited" with scenarios {
+  with_three(() => {
+    expect run_command("build left.csv -o named --name Left") == CommandResult {}
+    expect run_command("set named acme --hex c0ffee") == CommandResult {}
+    expect run_command("set named gcrv 0 0.25 1") == CommandResult {}
+    expect run_command("remove named rcrv")
+      == CommandResult { stderr: "monlink: warning: named can't be linked: tag rcrv is missing\n" }
+    expect run_command("inspect named") == CommandResult {
+      stdout: """
+        tag        offset   size  value
+        name            0      4  Left
+        gcrv         1067     12  3 samples from 0 to 1
+        bcrv            4   1024  256 samples from 0 to 1
+        mtrx         1028     36  XYZ 41 21 2 / 36 72 12 / 18 7 95
+        acme         1064      3  unknown, kept as it is
+
+        It can't be linked: tag rcrv is missing.
+
+        """,
+    }
+
+    expect run_command("get named acme --hex") == CommandResult { stdout: "c0ffee\n" }
+  })
+}
