@@ -10,11 +10,10 @@ import ./changes { Change, NoSuchTag }
 import ./failure { Failure, refusal }
 import ./grid { Grid, Steps }
 import ./inspection
-import ./link { Link, Table }
+import ./link { Table }
+import ./loading { link_blockers, read_link, read_screens, was_read_from }
 import ./percentages { Percentages }
-import ./profile { Profile }
-import ./report
-import ./screen { Screen }
+import ./printing { ReportConsole, print_alignment, print_report, tell, warn }
 import ./shared_screen { White }
 import ./signature { Signature }
 import ./storage
@@ -148,13 +147,9 @@ fn link_screens(first: cli.File, second: cli.File, options: Linking) {
 
   table = Table(read_link(first, second), Grid { steps: options.grid })
   place = storage.place_of(options.out)
-  is_output_taken = storage.is_standard_output(place)
+  console = ReportConsole.beside([place])
   storage.save_table(place, table)
-  if is_output_taken {
-    with Console = ErrorConsole {} { print_report(table, options.summary) }
-  } else {
-    print_report(table, options.summary)
-  }
+  with Console = console { print_report(table, options.summary) }
 }
 
 fn align(files: Profiles, options: Aligning) {
@@ -219,7 +214,7 @@ fn align(files: Profiles, options: Aligning) {
   // That can take minutes, so look at the folder again.
   slots = storage.find_slots(options.out, names)
   storage.refuse_taken_places(slots)
-  is_output_taken = slots.any(slot => storage.is_standard_output(slot.place))
+  console = ReportConsole.beside(slots.map(slot => copy slot.place))
   for at, slot in slots {
     invariant every storage.save_table(_, table) returned _ { tables.has(table) }
     invariant saved_count() == at
@@ -229,12 +224,7 @@ fn align(files: Profiles, options: Aligning) {
     }
   }
 
-  if is_output_taken {
-    with Console = ErrorConsole {} { print_alignment(aligned, names, tables, options.summary) }
-  } else {
-    print_alignment(aligned, names, tables, options.summary)
-  }
-
+  with Console = console { print_alignment(aligned, names, tables, options.summary) }
   if Stdout.flush() is :failed(reason) {
     prove names[..saved_count()] == names
     lost = Failure { cause: :lost_output, messages: ["the report couldn't be printed: {reason}"] }
@@ -251,107 +241,6 @@ spec fn saved_count() -> Int {
     tried
   }
 }
-
-// If any profile is damaged or can't be linked, this fails with every fault of each.
-fn read_screens(files: [cli.File]) -> List<Screen> {
-  claim if succeeds { result.size == files.size }
-  claim if succeeds {
-    every at, file in files { was_read_from(file, result[at]) }
-  }
-
-  var screens = List<Screen>()
-  failure.check_each(files.size, at => {
-    saved = storage.read_profile(files[at])
-    screens.push(Screen.from_profile(saved) catch _ {
-      fail Failure { cause: :refused, messages: link_blockers(files[at], saved) }
-    })
-  })
-
-  screens
-}
-
-fn print_alignment(aligned: Alignment, names: [Text], tables: [Table], is_summary: Bool) {
-  require names.size == aligned.screens.size, tables.size == aligned.screens.size
-  claim every table in tables { print_report(table, is_summary) returned _ }
-  claim any Console.print(lines) returned _ { lines == report.shared_lines(aligned.shared) }
-
-  Console.print(report.shared_lines(aligned.shared))
-  for at, table in tables {
-    Console.print("")
-    Console.print(report.reach_line(names[at], aligned.reaches[at]))
-    print_report(table, is_summary)
-  }
-}
-
-// Prints on standard error.
-type ErrorConsole {}
-
-ErrorConsole is Console {
-  fn print(self, text: Str) { io.print_error(text) }
-  fn line(self, line: LogLine) { Log.line(line) }
-}
-
-fn print_report(table: Table, is_summary: Bool) {
-  claim io.printed() is some(out) and out.ends_with(report.counts(table))
-  claim if is_summary { io.printed() == report.counts(table) }
-
-  // A full report has a line for each entry on either list.
-  claim every index in table.clipped {
-    is_summary or any Console.print(line) returned _ { line == report.clipped_line(table, index) }
-  }
-
-  claim every index in table.missed {
-    is_summary or any Console.print(line) returned _ { line == report.missed_line(table, index) }
-  }
-
-  if not is_summary {
-    report.list_clipped(table, line => Console.print(line))
-    report.list_missed(table, line => Console.print(line))
-  }
-
-  Console.print(report.summary(table))
-  if not table.missed.is_empty() { Console.print(report.missed_summary(table)) }
-}
-
-spec fn was_read_from(file: cli.File, linked: Screen) -> Bool {
-  any storage.read_profile(named) returned saved {
-    named == file and screen.is_linkable(saved) and linked.is_stored_in(saved)
-  }
-}
-
-// If the link is blocked, this fails with every fault of both profiles.
-fn read_link(first: cli.File, second: cli.File) -> Link {
-  claim if succeeds {
-    result.source is :real(linked)
-      and was_read_from(first, linked)
-      and was_read_from(second, result.target)
-  }
-
-  // Only a fault in a profile, or one that can't be read, blocks a link.
-  claim if fails {
-    storage.read_profile failed
-      or any storage.read_profile(_) returned saved { not screen.is_linkable(saved) }
-  }
-
-  source = storage.read_profile(first)
-  target = storage.read_profile(second)
-  (Link {
-    source: :real(Screen.from_profile(source)),
-    target: Screen.from_profile(target),
-  }) catch _ {
-    messages = link_blockers(first, source) + link_blockers(second, target)
-    fail Failure { cause: :refused, messages }
-  }
-}
-
-fn link_blockers(file: cli.File, contents: Profile) -> List<Text> {
-  screen.faults(contents).map(fault => "{file.text()} can't be linked: {fault}")
-}
-
-fn warn(message: Str) { tell("warning: {message}") }
-
-// Prints a line on standard error, with any control characters escaped.
-fn tell(message: Str) { Log.line("monlink: {system.unquoted_line(message)}") }
 
 fn run(command: Command) {
   match command {
