@@ -4,11 +4,13 @@ import server/scenarios {
   write_file,
 }
 import file_details
+import io
 import sim
+import system
 import ./fixtures { cliff, diagonal, profile_of }
 import ./profile { Profile, Span, Tag }
 import ./profile_format
-import ./signature { Signature }
+import ./tags
 
 const laptop: [u8] = embed "../examples/laptop.csv"
 const office: [u8] = embed "../examples/office.csv"
