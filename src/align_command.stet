@@ -92,8 +92,11 @@ pub fn align(files: Profiles, options: Aligning) {
     invariant every storage.save_table(_, table) returned _ { tables.has(table) }
     invariant saved_count() == at
 
-    storage.save_table(slot.place, tables[at]) catch stopped {
-      fail stopped.after_saving(names[..if stopped.is_table_in_place { at + 1 } else { at }])
+    storage.save_table(slot.place, tables[at]) catch e {
+      fail match e {
+        :not_saved(stopped) => stopped.after_saving(names[..at])
+        :landed(stopped) => stopped.after_saving(names[..at + 1])
+      }
     }
   }
 
@@ -108,9 +111,5 @@ pub fn align(files: Profiles, options: Aligning) {
 // A save that failed counts if it left its table in place.
 spec fn saved_count() -> Int {
   tried = storage.save_table.calls.size
-  if any storage.save_table(_, _) failed stopped { not stopped.is_table_in_place } {
-    tried - 1
-  } else {
-    tried
-  }
+  if storage.save_table failed :not_saved(_) { tried - 1 } else { tried }
 }

@@ -11,8 +11,6 @@ pub data Failure {
   cause: Cause,
   // Each is one line for the user.
   messages: List<Text>,
-  // A table's save failed, but the table had taken its place, or the disk won't say.
-  is_table_in_place: Bool = false,
 }
 
 // Ends the messages with the tables that had been saved, if there are any.

@@ -33,6 +33,6 @@ pub fn link_screens(first: cli.File, second: cli.File, options: Linking) {
   table = Table(read_link(first, second), Grid { steps: options.grid })
   place = storage.place_of(options.out)
   console = ReportConsole.beside([place])
-  storage.save_table(place, table)
+  storage.save_table(place, table) catch :not_saved(stopped) | :landed(stopped) { fail stopped }
   with Console = console { print_report(table, options.summary) }
 }

@@ -77,6 +77,9 @@ pub data Place { path: Path, name: Text }
 
 pub fn place_of(file: cli.File) -> Place { Place { path: file.path(), name: file.text() } }
 
+// How a table's save failed. It's `landed` if the table had taken its place, or the disk won't say.
+pub type SaveError = not_saved(Failure) | landed(Failure)
+
 // Saves a table all at once or not at all. It only takes the place of an empty file or another
 // table.
 pub fn save_table(place: Place, table: Table) {
@@ -96,20 +99,24 @@ pub fn save_table(place: Place, table: Table) {
       refuse_if_taken(place)
       is_written = true
     })
-  } catch io.Error(e) {
-    fail if is_written { late_failure(e, place, old_file) } else { file_error(e) }
+  } catch e {
+    fail match e {
+      Failure(refused) => SaveError.not_saved(refused)
+      io.Error(error) if is_written => late_failure(error, place, old_file)
+      io.Error(error) => SaveError.not_saved(file_error(error))
+    }
   }
 }
 
 // A save can fail after its rename, as when it syncs the folder, and its error doesn't say so.
-fn late_failure(error: io.Error, place: Place, old_file: Metadata?) -> Failure {
+fn late_failure(error: io.Error, place: Place, old_file: Metadata?) -> SaveError {
   var stopped = file_error(error)
-  stopped.is_table_in_place = has_new_table(place, old_file) catch _ {
+  has_landed = has_new_table(place, old_file) catch _ {
     stopped.messages.push("{place.name}: there's no telling whether it was saved")
     true
   }
 
-  stopped
+  if has_landed { :landed(stopped) } else { :not_saved(stopped) }
 }
 
 fn has_new_table(place: Place, old_file: Metadata?) -> Bool {
