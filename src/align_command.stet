@@ -30,10 +30,10 @@ pub fn align(files: Profiles, options: Aligning) {
   claim before storage.save_table(place, _) {
     Alignment.tables returned _
       and after Alignment.tables(_, _) returned _ {
-        any storage.find_slots(folder, _) returned found {
+        any storage.find_places(folder, _) returned found {
           folder == options.out
-            and found.get(storage.save_table.calls.size)?.place == some(place)
-            and storage.refuse_taken_places(found) returned _
+            and found.get(storage.save_table.calls.size) == some(place)
+            and storage.check_places(folder, found) returned _
         }
       }
   }
@@ -60,7 +60,7 @@ pub fn align(files: Profiles, options: Aligning) {
 
   // If it fails after any table was saved, its last message names them all.
   claim if fails Failure(stopped) and saved_count() > 0 {
-    any storage.find_slots(_, names) returned _ {
+    any storage.find_places(_, names) returned _ {
       stopped.messages.last() == failure.already_saved(names[..saved_count()])
     }
   }
@@ -72,27 +72,27 @@ pub fn align(files: Profiles, options: Aligning) {
   }
 
   names = files.map(file => storage.table_name(file))
-  first_slots = storage.find_slots(options.out, names)
+  first_places = storage.find_places(options.out, names)
   screens = read_screens(files)
   aligned = Alignment(screens, options.white, options.vivid, options.pale?.shares) catch e {
     fail Failure { cause: :refused, messages: e.messages(files.map(file => copy file.text())) }
   }
 
-  storage.refuse_taken_places(first_slots)
+  storage.check_places(options.out, first_places)
 
   // All are made before any is saved, and saved before anything is printed. So a run that's stopped
   // early, even by `| head`, is unlikely to leave some new and some old.
   tables = aligned.tables(Grid { steps: options.grid })
 
   // That can take minutes, so look at the folder again.
-  slots = storage.find_slots(options.out, names)
-  storage.refuse_taken_places(slots)
-  console = ReportConsole.beside(slots.map(slot => copy slot.place))
-  for at, slot in slots {
+  places = storage.find_places(options.out, names)
+  storage.check_places(options.out, places)
+  console = ReportConsole.beside(places)
+  for at, place in places {
     invariant every storage.save_table(_, table) returned _ { tables.has(table) }
     invariant saved_count() == at
 
-    storage.save_table(slot.place, tables[at]) catch e {
+    storage.save_table(place, tables[at]) catch e {
       fail match e {
         :not_saved(stopped) => stopped.after_saving(names[..at])
         :landed(stopped) => stopped.after_saving(names[..at + 1])

@@ -72,8 +72,14 @@ fn old_profile_kept(file: cli.File, blocked: WouldBlock) -> Failure {
   Failure { cause: :refused, messages }
 }
 
-// Where a table is saved, and what a message calls that.
-pub data Place { path: Path, name: Text }
+// Where a table is saved.
+pub data Place {
+  path: Path,
+  // What a message calls it.
+  name: Text,
+  // The folder that holds it, if a symbolic link led it below the one on the command line.
+  subfolder: Path? = none,
+}
 
 pub fn place_of(file: cli.File) -> Place { Place { path: file.path(), name: file.text() } }
 
@@ -90,13 +96,13 @@ pub fn save_table(place: Place, table: Table) {
 
   var old_file: Metadata? = none, is_written = false
   {
-    refuse_if_taken(place)
+    refuse_foreign_contents(place)
     io.save_or_print(place.path, add => {
       cube.write(table, add)
       old_file = file_details.metadata(place.path, true)
 
       // A file may have arrived there since. Failing here leaves it in place.
-      refuse_if_taken(place)
+      refuse_foreign_contents(place)
       is_written = true
     })
   } catch e {
@@ -144,7 +150,8 @@ pub fn is_standard_output(place: Place) -> Bool {
   }
 }
 
-fn refuse_if_taken(place: Place) {
+// Anything but one of monlink's own tables is somebody's data, and would be lost.
+fn refuse_foreign_contents(place: Place) {
   start = first_bytes(place.path)
   if profile_format.has_magic(start) {
     fail refusal("{place.name}: a table can't replace a profile")
