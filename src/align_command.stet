@@ -4,11 +4,12 @@ import system { Stdout }
 import ./alignment { Alignment }
 import ./failure { Failure }
 import ./grid { Grid, Steps }
+import ./link { Table }
 import ./loading { read_screens }
 import ./percentages { Percentages }
 import ./printing { ReportConsole, print_alignment, print_report }
 import ./shared_screen { White }
-import ./storage
+import ./storage { Place }
 
 pub type Profiles = List<cli.File> where 2 <= it.size <= 8, "needs two to eight profiles"
 
@@ -26,59 +27,21 @@ pub Aligning is cli.Cli {
 }
 
 pub fn align(files: Profiles, options: Aligning) {
-  // Nothing is saved until every place has been checked, since the tables were worked out.
-  claim before storage.save_table(place, _) {
-    Alignment.tables returned _
-      and after Alignment.tables(_, _) returned _ {
-        any storage.find_places(folder, _) returned found {
-          folder == options.out
-            and found.get(storage.save_table.calls.size) == some(place)
-            and storage.check_places(folder, found) returned _
-        }
-      }
-  }
-
-  // Each table is from the screen that the profiles share to its own, and goes to its own place.
-  claim before storage.save_table(_, table) {
-    any Alignment.new(screens, white, is_vivid, pinned) returned made {
-      white == options.white
-        and is_vivid == options.vivid
-        and pinned == options.pale?.shares
-        and read_screens(files) returned screens
-        and made.is_table_for(storage.save_table.calls.size, table)
-        and table.grid.steps == options.grid
-    }
-  }
-
-  // Every table that was saved is reported.
+  claim before storage.save_table(place, _) { is_next_checked_place(place, options.out) }
+  claim before storage.save_table(_, table) { is_next_table(table, files, options) }
   claim if succeeds { storage.save_table.calls.size == files.size }
-  claim if succeeds {
-    after storage.save_table(_, table) returned _ {
-      print_report(table, options.summary) returned _
-    }
-  }
-
-  // If it fails after any table was saved, its last message names them all.
-  claim if fails Failure(stopped) and saved_count() > 0 {
-    any storage.find_places(_, names) returned _ {
-      stopped.messages.last() == failure.already_saved(names[..saved_count()])
-    }
-  }
-
-  // The shares that are reported are those of the alignment that the tables came from.
+  claim if succeeds { were_saves_reported(options.summary) }
+  claim if succeeds { were_shares_reported() }
   claim Alignment.new.calls.size <= 1
-  claim if succeeds {
-    after Alignment.new(_, _, _, _) returned made { print_alignment(made) returned _ }
+  claim if fails Failure(stopped) and saved_count() > 0 {
+    names_first_tables(stopped, saved_count())
   }
 
+  // What exits with 2 is found first, and every refusal before the slow work.
   names = files.map(file => storage.table_name(file))
-  first_places = storage.find_places(options.out, names)
-  screens = read_screens(files)
-  aligned = Alignment(screens, options.white, options.vivid, options.pale?.shares) catch e {
-    fail Failure { cause: :refused, messages: e.messages(files.map(file => copy file.text())) }
-  }
-
-  storage.check_places(options.out, first_places)
+  early_places = storage.find_places(options.out, names)
+  aligned = read_alignment(files, options)
+  storage.check_places(options.out, early_places)
 
   // All are made before any is saved, and saved before anything is printed. So a run that's stopped
   // early, even by `| head`, is unlikely to leave some new and some old.
@@ -88,6 +51,43 @@ pub fn align(files: Profiles, options: Aligning) {
   places = storage.find_places(options.out, names)
   storage.check_places(options.out, places)
   console = ReportConsole.beside(places)
+  prove is_next_checked_place(places[0], options.out)
+  save_tables(places, tables, names)
+  prove every storage.save_table(_, table) returned _ { tables.has(table) }
+
+  with Console = console { print_alignment(aligned, names, tables, options.summary) }
+  prove were_saves_reported(options.summary)
+  prove names[..saved_count()] == names
+  flush_report(names)
+}
+
+fn read_alignment(files: [cli.File], options: Aligning) -> Alignment {
+  require files.size > 0
+
+  screens = read_screens(files)
+  Alignment(screens, options.white, options.vivid, options.pale?.shares) catch e {
+    fail Failure { cause: :refused, messages: e.messages(files.map(file => copy file.text())) }
+  }
+}
+
+// Saves them in order. A failure ends with the names of those that were saved.
+fn save_tables(places: [Place], tables: [Table], names: [Text]) {
+  require places.size == tables.size == names.size
+  claim before storage.save_table(place, table) {
+    at = storage.save_table.calls.size
+    at < places.size and place == places[at] and table == tables[at]
+  }
+
+  claim every storage.save_table(_, table) returned _ { tables.has(table) }
+  claim 0 <= saved_count() <= places.size
+  claim if succeeds {
+    storage.save_table.calls.size == saved_count() == places.size
+  }
+
+  claim if fails Failure(stopped) and saved_count() > 0 {
+    stopped.messages.last() == failure.already_saved(names[..saved_count()])
+  }
+
   for at, place in places {
     invariant every storage.save_table(_, table) returned _ { tables.has(table) }
     invariant saved_count() == at
@@ -99,12 +99,55 @@ pub fn align(files: Profiles, options: Aligning) {
       }
     }
   }
+}
 
-  with Console = console { print_alignment(aligned, names, tables, options.summary) }
+// The runtime would tell of a lost report too, but not of the tables that were saved.
+fn flush_report(saved_names: [Text]) {
   if Stdout.flush() is :failed(reason) {
-    prove names[..saved_count()] == names
     lost = Failure { cause: :lost_output, messages: ["the report couldn't be printed: {reason}"] }
-    fail lost.after_saving(names)
+    fail lost.after_saving(saved_names)
+  }
+}
+
+// The rest of this file gives the terms of `align`'s claims. Each is about the calls made so far.
+
+// Every place has been found and checked since the tables were worked out, and this is the next.
+spec fn is_next_checked_place(place: Place, out: cli.File) -> Bool {
+  Alignment.tables returned _
+    and after Alignment.tables(_, _) returned _ {
+      any storage.find_places(folder, _) returned found {
+        folder == out
+          and found.get(storage.save_table.calls.size) == some(place)
+          and storage.check_places(folder, found) returned _
+      }
+    }
+}
+
+// The table is from the screen that the profiles share to the next one's own, as the options ask.
+spec fn is_next_table(table: Table, files: [cli.File], options: Aligning) -> Bool {
+  any Alignment.new(screens, white, is_vivid, pinned) returned made {
+    white == options.white
+      and is_vivid == options.vivid
+      and pinned == options.pale?.shares
+      and read_screens(files) returned screens
+      and made.is_table_for(storage.save_table.calls.size, table)
+      and table.grid.steps == options.grid
+  }
+}
+
+spec fn were_saves_reported(is_summary: Bool) -> Bool {
+  after storage.save_table(_, table) returned _ { print_report(table, is_summary) returned _ }
+}
+
+// There's only one alignment, so these are the shares that the tables were made with.
+spec fn were_shares_reported() -> Bool {
+  after Alignment.new(_, _, _, _) returned made { print_alignment(made) returned _ }
+}
+
+// The failure's last message says that this many tables were saved, and names them.
+spec fn names_first_tables(stopped: Failure, count: Int) -> Bool {
+  any storage.find_places(_, names) returned _ {
+    stopped.messages.last() == failure.already_saved(names[..count])
   }
 }
 
