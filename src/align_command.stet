@@ -8,6 +8,7 @@ import ./link { Table }
 import ./loading { read_screens }
 import ./percentages { Percentages }
 import ./printing { ReportConsole, print_alignment, print_report }
+import ./share_choice { ShareChoice }
 import ./shared_screen { White }
 import ./storage { Place }
 
@@ -65,7 +66,7 @@ fn read_alignment(files: [cli.File], options: Aligning) -> Alignment {
   require files.size > 0
 
   screens = read_screens(files)
-  Alignment(screens, options.white, options.vivid, options.pale?.shares) catch e {
+  Alignment(screens, options.white, ShareChoice(options.vivid, options.pale?.shares)) catch e {
     fail Failure { cause: :refused, messages: e.messages(files.map(file => copy file.text())) }
   }
 }
@@ -125,10 +126,9 @@ spec fn is_next_checked_place(place: Place, out: cli.File) -> Bool {
 
 // The table is from the screen that the profiles share to the next one's own, as the options ask.
 spec fn is_next_table(table: Table, files: [cli.File], options: Aligning) -> Bool {
-  any Alignment.new(screens, white, is_vivid, pinned) returned made {
+  any Alignment.new(screens, white, choice) returned made {
     white == options.white
-      and is_vivid == options.vivid
-      and pinned == options.pale?.shares
+      and choice.is_asked_by(options.vivid, options.pale?.shares)
       and read_screens(files) returned screens
       and made.is_table_for(storage.save_table.calls.size, table)
       and table.grid.steps == options.grid
@@ -141,7 +141,7 @@ spec fn were_saves_reported(is_summary: Bool) -> Bool {
 
 // There's only one alignment, so these are the shares that the tables were made with.
 spec fn were_shares_reported() -> Bool {
-  after Alignment.new(_, _, _, _) returned made { print_alignment(made) returned _ }
+  after Alignment.new(_, _, _) returned made { print_alignment(made) returned _ }
 }
 
 // The failure's last message says that this many tables were saved, and names them.

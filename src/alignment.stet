@@ -3,28 +3,28 @@ import big { Integer }
 import ./grid { Grid }
 import ./link { Link, Table }
 import ./need { is_in_range }
-import ./paling { are_least, falls_short, least_shares, needs_more_white }
+import ./paling { are_least, least_shares, needs_more_than_all_white, needs_more_than_pinned }
 import ./percentages { Percentages }
 import ./reach { Reach, can_reach, covers, is_below, is_reach, lower, reach_decides, reach_of }
 import ./screen { Screen, Signal }
+import ./share_choice { ShareChoice }
 import ./shared_screen { Share, SharedScreen, White, white_signal }
 
 pub type Alignment {
   pub readonly screens: List<Screen>,
-  pub readonly is_vivid: Bool,
-  pub readonly pinned: [Share; 3]?,
+  pub readonly choice: ShareChoice,
   pub readonly shared: SharedScreen,
   // There's one for each screen.
   pub readonly reaches: List<Reach>,
 }
-  claim @screens.size > 0 and suits(@shared, @screens, @is_vivid, @pinned)
+  claim @screens.size > 0 and suits(@shared, @screens, @choice)
   claim @reaches.size == @screens.size
   claim every at, screen in @screens { is_reach(@reaches[at], screen, @shared) }
 
 // Each list has an item for each screen.
 pub type CannotAlign =
-  | too_dull(falls_short: List<Bool>)
-  | too_little_white(needs_more: List<Bool>, least: Percentages)
+  | too_dull(are_too_dull: List<Bool>)
+  | too_little_white(need_more: List<Bool>, least: Percentages)
   | no_luminance
   | too_dim(needed: White, reaches: List<Reach>)
 
@@ -33,7 +33,7 @@ pub fn CannotAlign.messages(self, names: [Text]) -> List<Text> {
   var lines = List<Text>()
   for at, name in names {
     match self {
-      :too_dull(are_short) => if are_short.get(at) == true {
+      :too_dull(are_too_dull) => if are_too_dull.get(at) == true {
         lines.push("{name}: this screen can't show the first's colors, even with 100% white added")
       }
       :too_little_white(need_more, least) => if need_more.get(at) == true {
@@ -50,37 +50,31 @@ pub fn CannotAlign.messages(self, names: [Text]) -> List<Text> {
   lines
 }
 
-// With no white, it takes the lowest reach. Pinned shares take the place of those it would choose.
-pub fn Alignment.new(
-  screens: [Screen],
-  white: White?,
-  is_vivid: Bool,
-  pinned: [Share; 3]? = none,
-) -> Alignment {
+// With no white, it takes the lowest reach.
+pub fn Alignment.new(screens: [Screen], white: White?, choice: ShareChoice) -> Alignment {
   require screens.size > 0
-  claim if succeeds { result.screens == screens and result.is_vivid == is_vivid }
-  claim if succeeds { result.pinned == pinned }
+  claim if succeeds { result.screens == screens and result.choice == choice }
   claim if succeeds and white is some(asked) { result.shared.white == asked }
-  claim if succeeds and pinned is some(given) { result.shared.shares == given }
+  claim if succeeds and choice is :pinned(given) | :vivid(given) { result.shared.shares == given }
 
   // It's only refused if no shared screen meets the rules, and none that does is brighter.
   claim every other: SharedScreen {
-    if suits(other, screens, is_vivid, pinned) and (white is none or white == some(other.white)) {
+    if suits(other, screens, choice) and (white is none or white == some(other.white)) {
       succeeds and other.white.value() <= result.shared.white.value()
     }
   }
 
   first = screens[0]
-  shares = choose_shares(screens, is_vivid, pinned)
+  shares = choose_shares(screens, choice)
   dimmest = SharedScreen.of(first, shares, white else Integer.from_int(1))
     else fail CannotAlign.no_luminance
   reaches = screens.map(screen => reach_of(screen, dimmest))
   prove every other: SharedScreen {
-    if suits(other, screens, is_vivid, pinned) {
+    if suits(other, screens, choice) {
       every reach in reaches { covers(reach, other.white) }
     }
   } by {
-    if suits(other, screens, is_vivid, pinned) { reaches_decide(other, dimmest, screens, reaches) }
+    if suits(other, screens, choice) { reaches_decide(other, dimmest, screens, reaches) }
   }
 
   if reaches.any(reach => is_below(reach, dimmest.white)) {
@@ -89,27 +83,33 @@ pub fn Alignment.new(
 
   shared = dimmest.with_white(white else lowest(reaches))
   proof reaches_decide(shared, dimmest, screens, reaches)
-  Alignment { screens, is_vivid, pinned, shared, reaches }
+  Alignment { screens, choice, shared, reaches }
 }
 
-fn choose_shares(screens: [Screen], is_vivid: Bool, pinned: [Share; 3]?) -> [Share; 3] {
+fn choose_shares(screens: [Screen], choice: ShareChoice) -> [Share; 3] {
   require screens.size > 0
-  claim if succeeds { are_right(result, screens, is_vivid, pinned) }
+  claim if succeeds { choice.gives(result, screens) }
   claim every shares: [Share; 3] {
-    if are_right(shares, screens, is_vivid, pinned) { succeeds and result == shares }
+    if choice.gives(shares, screens) { succeeds and result == shares }
   }
 
-  if is_vivid { return pinned else [0; 3] }
-  shares = pinned else return find_shares(screens)
-  need_more = screens.map(screen => needs_more_white(screen, screens[0], shares))
-  if need_more.has(true) {
-    fail CannotAlign.too_little_white(need_more, Percentages { shares: find_shares(screens) })
-  }
+  match choice {
+    :least => find_least_shares(screens)
+    :pinned(shares) => {
+      need_more = screens.map(screen => needs_more_than_pinned(screen, screens[0], shares))
+      if need_more.has(true) {
+        fail CannotAlign.too_little_white(need_more, Percentages {
+          shares: find_least_shares(screens),
+        })
+      }
 
-  shares
+      shares
+    }
+    :vivid(shares) => shares
+  }
 }
 
-fn find_shares(screens: [Screen]) -> [Share; 3] {
+fn find_least_shares(screens: [Screen]) -> [Share; 3] {
   require screens.size > 0
   claim if succeeds { are_least(result, screens, screens[0].matrix) }
   claim every shares: [Share; 3] {
@@ -122,8 +122,8 @@ fn find_shares(screens: [Screen]) -> [Share; 3] {
     }
   }
 
-  are_short = screens.map(screen => falls_short(screen, screens[0].matrix))
-  if are_short.has(true) { fail CannotAlign.too_dull(are_short) }
+  are_too_dull = screens.map(screen => needs_more_than_all_white(screen, screens[0].matrix))
+  if are_too_dull.has(true) { fail CannotAlign.too_dull(are_too_dull) }
   least_shares(screens, screens[0].matrix)
 }
 
@@ -157,32 +157,11 @@ pub spec fn Alignment.is_table_for(self, at: Int, table: Table) -> Bool {
     and @screens.get(at) == some(table.link.target)
 }
 
-// It's made from the first screen, has the right shares of white, and is within every reach.
-spec fn suits(
-  shared: SharedScreen,
-  screens: [Screen],
-  is_vivid: Bool,
-  pinned: [Share; 3]?,
-) -> Bool {
+// It's made from the first screen, has the chosen shares of white, and is within every reach.
+spec fn suits(shared: SharedScreen, screens: [Screen], choice: ShareChoice) -> Bool {
   screens.first() == some(shared.first)
-    and are_right(shared.shares, screens, is_vivid, pinned)
+    and choice.gives(shared.shares, screens)
     and every screen in screens { can_reach(screen, shared, shared.white) }
-}
-
-spec fn are_right(
-  shares: [Share; 3],
-  screens: [Screen],
-  is_vivid: Bool,
-  pinned: [Share; 3]?,
-) -> Bool {
-  if pinned is some(given) {
-    shares == given
-      and (is_vivid or every screen in screens { paling.mixes_lit(screen, screens[0], shares) })
-  } else if is_vivid {
-    shares == [0, 0, 0]
-  } else {
-    are_least(shares, screens, screens[0].matrix)
-  }
 }
 
 proof fn reaches_decide(
@@ -204,7 +183,7 @@ proof fn reaches_decide(
 
 // If a screen's curves start at 0, nothing is clipped on it unless the alignment is vivid.
 pub proof fn nothing_is_clipped(aligned: Alignment, at: Size, table: Table) {
-  require not aligned.is_vivid, aligned.is_table_for(at, table)
+  require aligned.choice is not :vivid(_), aligned.is_table_for(at, table)
   require every curve in table.link.target.curves { curve.samples[0] == 0 }
   claim table.clipped.is_empty()
 
@@ -235,7 +214,7 @@ pub proof fn only_less_than_the_least_is_refused(
   least: [Share; 3],
 ) {
   require screens.size > 0, are_least(least, screens, screens[0].matrix)
-  claim are_right(pinned, screens, false, pinned) == every channel in 0..3 {
+  claim ShareChoice.pinned(pinned).gives(pinned, screens) == every channel in 0..3 {
     pinned[channel] >= least[channel] or screens[0].curves[channel].brightest() == 0
   }
 
@@ -246,7 +225,7 @@ pub proof fn only_less_than_the_least_is_refused(
 // the shared red, green or blue.
 pub proof fn refused_shares_would_clip(screens: [Screen], shared: SharedScreen, is_vivid: Bool) {
   require screens.first() == some(shared.first)
-  require not are_right(shared.shares, screens, is_vivid, shared.shares)
+  require not ShareChoice(is_vivid, shared.shares).gives(shared.shares, screens)
   require every curve in shared.first.curves { curve.samples[0] == 0 }
   claim not is_vivid
   claim any target in screens { clips_a_primary(Link { source: :shared(shared), target }) }
@@ -272,13 +251,14 @@ pub fn aligns_the_same_again(
   screens: [Screen],
   white: White?,
   is_vivid: Bool,
-  pinned: [Share; 3]?,
+  pale: [Share; 3]?,
 ) -> Bool {
   require screens.size > 0
   claim result
 
-  before = Alignment(screens, white, is_vivid, pinned) catch _ { return true }
-  again = Alignment(screens, white, is_vivid, before.shared.shares) catch _ { return false }
+  before = Alignment(screens, white, ShareChoice(is_vivid, pale)) catch _ { return true }
+  pinned = ShareChoice(is_vivid, before.shared.shares)
+  again = Alignment(screens, white, pinned) catch _ { return false }
   proof again.shared.white.equals_by_value(before.shared.white)
   again.shared == before.shared
 }

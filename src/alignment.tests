@@ -14,7 +14,7 @@ fn whole(n: Int) -> Integer { Integer.from_int(n) }
 fn reaches_of(numbers: [Int]) -> List<Reach> { numbers.map(n => some(whole(n))) }
 
 test "the shared white is the lowest reach, which may need all of a channel" {
-  aligned = Alignment([even(8_099_999), even(8_000_000)], none, false)
+  aligned = Alignment([even(8_099_999), even(8_000_000)], none, :least)
   expect aligned.reaches == reaches_of([80, 80])
   expect aligned.shared.white == whole(80)
   expect aligned.tables(Grid { steps: 2 })[1].entries[7] == [65_535; 3]
@@ -22,32 +22,33 @@ test "the shared white is the lowest reach, which may need all of a channel" {
 
 test "a reach goes by the channel that runs out first, at the top of its curve" {
   weak_blue = screen_of(diagonal(9_000_000, 9_000_000, 6_000_000), [0, 50_000_000])
-  aligned = Alignment([even(10_000_000), weak_blue], none, false)
+  aligned = Alignment([even(10_000_000), weak_blue], none, :least)
   expect aligned.reaches == reaches_of([100, 30]) and aligned.shared.white == whole(30)
 }
 
 test "a white that's asked for has to be within every reach" {
   screens = [even(10_000_000), even(8_000_000)]
   white = whole(each(1, 80))
-  aligned = Alignment(screens, white, false)
+  aligned = Alignment(screens, white, :least)
   expect aligned.shared.white == white and aligned.reaches == reaches_of([100, 80])
-  expect Alignment(screens, whole(81), false) fails :too_dim(_, _)
+  expect Alignment(screens, whole(81), :least) fails :too_dim(_, _)
 }
 
 test "a reach has to be at least 1" {
-  expect Alignment([even(10_000_000), even(100_000)], none, false).shared.white == whole(1)
-  expect Alignment([even(10_000_000), even(99_999)], none, false) fails :too_dim(_, _)
+  expect Alignment([even(10_000_000), even(100_000)], none, :least).shared.white == whole(1)
+  expect Alignment([even(10_000_000), even(99_999)], none, :least) fails :too_dim(_, _)
 }
 
 test "a white with no positive luminance is refused" {
   first = each(even(-10_000_000), even(10_000_000, [0, 0]))
-  expect Alignment([first, first], none, each(false, true)) fails :no_luminance
+  choice = each(ShareChoice.least, :vivid([0; 3]))
+  expect Alignment([first, first], none, choice) fails :no_luminance
 }
 
 test "a screen that can't mix the white at all falls short, or if it's vivid has no reach" {
   screens = [even(10_000_000), even(-10_000_000)]
-  expect Alignment(screens, none, false) fails :too_dull([false, true])
-  expect Alignment(screens, none, true).reaches == [some(whole(100)), none]
+  expect Alignment(screens, none, :least) fails :too_dull([false, true])
+  expect Alignment(screens, none, :vivid([0; 3])).reaches == [some(whole(100)), none]
 }
 
 // It needs 25% of white to show an even screen's red.
@@ -63,23 +64,24 @@ fn clipped_counts(aligned: Alignment) -> List<Int> {
 
 test "pinned shares take the place of the least, vivid or not" {
   shares: [Share; 3] = each([2500, 0, 0], [2501, 1, 10_000])
-  aligned = Alignment([even(10_000_000), screen_of(greenish_red)], none, each(false, true), shares)
+  choice = each(ShareChoice.pinned(shares), :vivid(shares))
+  aligned = Alignment([even(10_000_000), screen_of(greenish_red)], none, choice)
   expect aligned.shared.shares == shares and clipped_counts(aligned) == [0, 0]
 }
 
 test "too little white is refused, unless it's vivid" {
   screens = [even(10_000_000), screen_of(greenish_red)]
-  expect Alignment(screens, none, false, [2499, 0, 0]) fails :too_little_white(
+  expect Alignment(screens, none, :pinned([2499, 0, 0])) fails :too_little_white(
     [false, true],
     Percentages { shares: [2500, 0, 0] },
   )
-  vivid = Alignment(screens, none, true, [2499, 0, 0])
+  vivid = Alignment(screens, none, :vivid([2499, 0, 0]))
   expect vivid.shared.shares == [2499, 0, 0] and clipped_counts(vivid) == [0, 2]
 }
 
 test "no pinned shares are enough for a screen that falls short" {
   screens = [even(10_000_000), even(-10_000_000)]
-  expect Alignment(screens, none, false, [10_000; 3]) fails :too_dull([false, true])
+  expect Alignment(screens, none, :pinned([10_000; 3])) fails :too_dull([false, true])
 }
 
 fn even_with_curve(channel: tags.Channel, samples: [i32]) -> Screen {
@@ -92,12 +94,12 @@ test "too little white is refused, whatever any curve starts at" {
   raised = even_with_curve(each(tags.Channel.all), [i32(each(1, 50_000_000)), 100_000_000])
   (first, last) = each((raised, even(10_000_000)), (even(10_000_000), raised))
   screens = [first, screen_of(greenish_red), last]
-  expect Alignment(screens, none, false, [2499, 0, 0]) fails :too_little_white(
+  expect Alignment(screens, none, :pinned([2499, 0, 0])) fails :too_little_white(
     [false, true, false],
     Percentages { shares: [2500, 0, 0] },
   )
-  expect clipped_counts(Alignment(screens, none, false, [2500, 0, 0]))[1] == 0
-  expect Alignment([first, even(-10_000_000), last], none, false, [10_000; 3]) fails :too_dull([
+  expect clipped_counts(Alignment(screens, none, :pinned([2500, 0, 0])))[1] == 0
+  expect Alignment([first, even(-10_000_000), last], none, :pinned([10_000; 3])) fails :too_dull([
     false,
     true,
     false,
@@ -106,7 +108,7 @@ test "too little white is refused, whatever any curve starts at" {
 
 test "any share will do for a primary that's never lit" {
   screens = [even_with_curve(:red, [0, 0]), screen_of(greenish_red)]
-  aligned = Alignment(screens, none, false, [0, 0, 0])
+  aligned = Alignment(screens, none, :pinned([0, 0, 0]))
   expect aligned.shared.shares == [0, 0, 0] and clipped_counts(aligned) == [0, 0]
 }
 
@@ -122,7 +124,7 @@ fn Drawn.screen(self) -> Screen {
 
 test "nothing is clipped, and 1 cd/m² more would be too much for a screen" (drawn: [Drawn; 3]) {
   screens = drawn.map(one => one.screen())
-  aligned = Alignment(screens, none, false) catch e {
+  aligned = Alignment(screens, none, :least) catch e {
     expect e is :too_dull(_)
     return
   }
@@ -137,17 +139,17 @@ test "nothing is clipped, and 1 cd/m² more would be too much for a screen" (dra
 
 test "pinning the shares that were chosen changes nothing" (drawn: [Drawn; 3], is_vivid: Bool) {
   screens = drawn.map(one => one.screen())
-  aligned = Alignment(screens, none, is_vivid) catch :too_dull(_) { return }
-  again = Alignment(screens, none, is_vivid, aligned.shared.shares)
+  aligned = Alignment(screens, none, ShareChoice(is_vivid, none)) catch :too_dull(_) { return }
+  again = Alignment(screens, none, ShareChoice(is_vivid, aligned.shared.shares))
   expect again.shared == aligned.shared and again.reaches == aligned.reaches
 }
 
 test "pinned shares are refused just when they would clip" (drawn: [Drawn; 2], shares: [Share; 3]) {
   screens = drawn.map(one => one.screen())
-  vivid = Alignment(screens, none, true, shares)
+  vivid = Alignment(screens, none, :vivid(shares))
   if clipped_counts(vivid) == [0, 0] {
-    expect Alignment(screens, none, false, shares).shared == vivid.shared
+    expect Alignment(screens, none, :pinned(shares)).shared == vivid.shared
   } else {
-    expect Alignment(screens, none, false, shares) fails :too_little_white(_, _) | :too_dull(_)
+    expect Alignment(screens, none, :pinned(shares)) fails :too_little_white(_, _) | :too_dull(_)
   }
 }

@@ -8,17 +8,17 @@ import ./screen { Screen, Signal }
 import ./shared_screen { Share, SharedScreen, paler, paler_primary, white_signal, whole_share }
 
 // Whether 100% of white isn't enough for this screen to show one of the first's primaries.
-pub fn falls_short(screen: Screen, first: Matrix) -> Bool {
-  claim result == not mixes_all(screen, first, [10_000; 3])
+pub fn needs_more_than_all_white(screen: Screen, first_matrix: Matrix) -> Bool {
+  claim result == not mixes_all(screen, first_matrix, [10_000; 3])
 
-  not (can_mix(screen, first, first.red, whole_share)
-    and can_mix(screen, first, first.green, whole_share)
-    and can_mix(screen, first, first.blue, whole_share))
+  not (can_mix(screen, first_matrix, first_matrix.red, whole_share)
+    and can_mix(screen, first_matrix, first_matrix.green, whole_share)
+    and can_mix(screen, first_matrix, first_matrix.blue, whole_share))
 }
 
 // Whether these shares leave a color that needs a negative amount on this screen. A primary that
 // the first screen never lights is in no color.
-pub fn needs_more_white(screen: Screen, first: Screen, shares: [Share; 3]) -> Bool {
+pub fn needs_more_than_pinned(screen: Screen, first: Screen, shares: [Share; 3]) -> Bool {
   claim result == not mixes_lit(screen, first, shares)
 
   (matrix, curves) = (first.matrix, first.curves)
@@ -27,50 +27,51 @@ pub fn needs_more_white(screen: Screen, first: Screen, shares: [Share; 3]) -> Bo
     or (curves[2].brightest() > 0 and not can_mix(screen, matrix, matrix.blue, shares[2]))
 }
 
-pub fn least_shares(screens: [Screen], first: Matrix) -> [Share; 3] {
-  proved require every screen in screens { mixes_all(screen, first, [10_000; 3]) }
-  claim are_least(result, screens, first)
+pub fn least_shares(screens: [Screen], first_matrix: Matrix) -> [Share; 3] {
+  proved require every screen in screens { mixes_all(screen, first_matrix, [10_000; 3]) }
+  claim are_least(result, screens, first_matrix)
 
   [
-    least_share(screens, first, first.red),
-    least_share(screens, first, first.green),
-    least_share(screens, first, first.blue),
+    least_share(screens, first_matrix, first_matrix.red),
+    least_share(screens, first_matrix, first_matrix.green),
+    least_share(screens, first_matrix, first_matrix.blue),
   ]
 }
 
-fn least_share(screens: [Screen], first: Matrix, primary: Primary) -> Share {
-  proved require every screen in screens { mixes(screen, first, primary, 10_000) }
-  claim is_least(result, screens, first, primary)
+fn least_share(screens: [Screen], first_matrix: Matrix, primary: Primary) -> Share {
+  proved require every screen in screens { mixes(screen, first_matrix, primary, 10_000) }
+  claim is_least(result, screens, first_matrix, primary)
 
-  proof more_white_is_still_enough(screens, first, primary)
+  proof more_white_is_still_enough(screens, first_matrix, primary)
   whole_share.partition_point(share => {
-    not screens.all(screen => can_mix(screen, first, primary, share))
+    not screens.all(screen => can_mix(screen, first_matrix, primary, share))
   })
 }
 
-fn can_mix(screen: Screen, first: Matrix, primary: Primary, share: Share) -> Bool {
-  claim result == mixes(screen, first, primary, share)
+fn can_mix(screen: Screen, first_matrix: Matrix, primary: Primary, share: Share) -> Bool {
+  claim result == mixes(screen, first_matrix, primary, share)
 
-  screen.matrix.unmix(paler(first, primary, share)).all(amount => amount.numerator >= 0)
+  screen.matrix.unmix(paler(first_matrix, primary, share)).all(amount => amount.numerator >= 0)
 }
 
-pub spec fn are_least(shares: [Share; 3], screens: [Screen], first: Matrix) -> Bool {
-  is_least(shares[0], screens, first, first.red)
-    and is_least(shares[1], screens, first, first.green)
-    and is_least(shares[2], screens, first, first.blue)
+pub spec fn are_least(shares: [Share; 3], screens: [Screen], first_matrix: Matrix) -> Bool {
+  is_least(shares[0], screens, first_matrix, first_matrix.red)
+    and is_least(shares[1], screens, first_matrix, first_matrix.green)
+    and is_least(shares[2], screens, first_matrix, first_matrix.blue)
 }
 
 // This share is enough for every screen, and no smaller one is.
-spec fn is_least(share: Int, screens: [Screen], first: Matrix, primary: Primary) -> Bool {
-  (every screen in screens { mixes(screen, first, primary, share) }) and every less in 0..share {
-    any screen in screens { not mixes(screen, first, primary, less) }
-  }
+spec fn is_least(share: Int, screens: [Screen], first_matrix: Matrix, primary: Primary) -> Bool {
+  (every screen in screens { mixes(screen, first_matrix, primary, share) })
+    and every less in 0..share {
+      any screen in screens { not mixes(screen, first_matrix, primary, less) }
+    }
 }
 
-pub spec fn mixes_all(screen: Screen, first: Matrix, shares: [Share; 3]) -> Bool {
-  mixes(screen, first, first.red, shares[0])
-    and mixes(screen, first, first.green, shares[1])
-    and mixes(screen, first, first.blue, shares[2])
+pub spec fn mixes_all(screen: Screen, first_matrix: Matrix, shares: [Share; 3]) -> Bool {
+  mixes(screen, first_matrix, first_matrix.red, shares[0])
+    and mixes(screen, first_matrix, first_matrix.green, shares[1])
+    and mixes(screen, first_matrix, first_matrix.blue, shares[2])
 }
 
 // The screen mixes each primary that the first one ever lights.
@@ -82,90 +83,102 @@ pub spec fn mixes_lit(screen: Screen, first: Screen, shares: [Share; 3]) -> Bool
 }
 
 // The screen needs no negative amount of any channel, for the primary with this share of white.
-spec fn mixes(screen: Screen, first: Matrix, primary: Primary, share: Int) -> Bool {
-  every channel in 0..3 { needed(screen, first, primary, share, channel) >= 0 }
+spec fn mixes(screen: Screen, first_matrix: Matrix, primary: Primary, share: Int) -> Bool {
+  every channel in 0..3 { needed(screen, first_matrix, primary, share, channel) >= 0 }
 }
 
 // This is the numerator of an amount whose denominator is positive.
-spec fn needed(screen: Screen, first: Matrix, primary: Primary, share: Int, channel: Int) -> Int {
+spec fn needed(
+  screen: Screen,
+  first_matrix: Matrix,
+  primary: Primary,
+  share: Int,
+  channel: Int,
+) -> Int {
   opaque
-  amount_for(paler_exact(first, primary, share), screen.matrix, channel).numerator
+  amount_for(paler_exact(first_matrix, primary, share), screen.matrix, channel).numerator
 }
 
-spec fn paler_exact(first: Matrix, primary: Primary, share: Int) -> ExactColor {
+spec fn paler_exact(first_matrix: Matrix, primary: Primary, share: Int) -> ExactColor {
   ExactColor {
-    x: paler_primary(first, primary, share, 0),
-    y: paler_primary(first, primary, share, 1),
-    z: paler_primary(first, primary, share, 2),
+    x: paler_primary(first_matrix, primary, share, 0),
+    y: paler_primary(first_matrix, primary, share, 1),
+    z: paler_primary(first_matrix, primary, share, 2),
     divisor: 10_000,
   }
 }
 
 // So the search may halve its range.
-proof fn more_white_is_still_enough(screens: [Screen], first: Matrix, primary: Primary) {
-  require every screen in screens { mixes(screen, first, primary, 10_000) }
+proof fn more_white_is_still_enough(screens: [Screen], first_matrix: Matrix, primary: Primary) {
+  require every screen in screens { mixes(screen, first_matrix, primary, 10_000) }
   claim every screen in screens {
     every less: Share, more: Share {
-      if less <= more and mixes(screen, first, primary, less) {
-        mixes(screen, first, primary, more)
+      if less <= more and mixes(screen, first_matrix, primary, less) {
+        mixes(screen, first_matrix, primary, more)
       }
     }
   } by {
-    every_share_between(screen, first, primary)
+    every_share_between(screen, first_matrix, primary)
   }
 }
 
-proof fn every_share_between(screen: Screen, first: Matrix, primary: Primary) {
-  require mixes(screen, first, primary, 10_000)
+proof fn every_share_between(screen: Screen, first_matrix: Matrix, primary: Primary) {
+  require mixes(screen, first_matrix, primary, 10_000)
   claim every less: Share, more: Share {
-    if less <= more and mixes(screen, first, primary, less) { mixes(screen, first, primary, more) }
+    if less <= more and mixes(screen, first_matrix, primary, less) {
+      mixes(screen, first_matrix, primary, more)
+    }
   } by {
-    each_step_adds_white(screen, first, primary, less)
-    each_step_adds_white(screen, first, primary, more)
-    each_step_adds_white(screen, first, primary, 10_000)
+    each_step_adds_white(screen, first_matrix, primary, less)
+    each_step_adds_white(screen, first_matrix, primary, more)
+    each_step_adds_white(screen, first_matrix, primary, 10_000)
   }
 }
 
 // Each step adds the same amount, which is what white itself needs.
-proof fn each_step_adds_white(screen: Screen, first: Matrix, primary: Primary, share: Int) {
+proof fn each_step_adds_white(screen: Screen, first_matrix: Matrix, primary: Primary, share: Int) {
   claim every channel in 0..3 {
-    needed(screen, first, primary, share, channel)
-      == needed(screen, first, primary, 0, channel)
-        + share * needed(screen, first, [0; 3], 1, channel)
+    needed(screen, first_matrix, primary, share, channel)
+      == needed(screen, first_matrix, primary, 0, channel)
+        + share * needed(screen, first_matrix, [0; 3], 1, channel)
   } by {
-    (own, white) = (paler_exact(first, primary, 0), paler_exact(first, [0; 3], 1))
-    paled = paler_exact(first, primary, share)
+    (own, white) = (paler_exact(first_matrix, primary, 0), paler_exact(first_matrix, [0; 3], 1))
+    paled = paler_exact(first_matrix, primary, share)
     amounts_add_up(paled, 1, own, share, white, 0, white, screen.matrix, channel)
   }
 }
 
 // Nobody is told that 100% isn't enough, when less would have been.
-pub proof fn all_white_is_enough_if_any_is(screen: Screen, first: Matrix, shares: [Share; 3]) {
-  require mixes_all(screen, first, shares)
-  claim mixes_all(screen, first, [10_000; 3])
+pub proof fn all_white_is_enough_if_any_is(
+  screen: Screen,
+  first_matrix: Matrix,
+  shares: [Share; 3],
+) {
+  require mixes_all(screen, first_matrix, shares)
+  claim mixes_all(screen, first_matrix, [10_000; 3])
 
-  each_step_adds_white(screen, first, first.red, shares[0])
-  each_step_adds_white(screen, first, first.green, shares[1])
-  each_step_adds_white(screen, first, first.blue, shares[2])
-  each_step_adds_white(screen, first, first.red, 10_000)
-  each_step_adds_white(screen, first, first.green, 10_000)
-  each_step_adds_white(screen, first, first.blue, 10_000)
+  each_step_adds_white(screen, first_matrix, first_matrix.red, shares[0])
+  each_step_adds_white(screen, first_matrix, first_matrix.green, shares[1])
+  each_step_adds_white(screen, first_matrix, first_matrix.blue, shares[2])
+  each_step_adds_white(screen, first_matrix, first_matrix.red, 10_000)
+  each_step_adds_white(screen, first_matrix, first_matrix.green, 10_000)
+  each_step_adds_white(screen, first_matrix, first_matrix.blue, 10_000)
 
   // The primaries add up to white, so white needs no negative amount either.
-  prove every channel in 0..3 { needed(screen, first, [0; 3], 1, channel) >= 0 } by {
+  prove every channel in 0..3 { needed(screen, first_matrix, [0; 3], 1, channel) >= 0 } by {
     amounts_add_up(
-      paler_exact(first, [0; 3], 10_000),
+      paler_exact(first_matrix, [0; 3], 10_000),
       1,
-      paler_exact(first, first.red, 0),
+      paler_exact(first_matrix, first_matrix.red, 0),
       1,
-      paler_exact(first, first.green, 0),
+      paler_exact(first_matrix, first_matrix.green, 0),
       1,
-      paler_exact(first, first.blue, 0),
+      paler_exact(first_matrix, first_matrix.blue, 0),
       screen.matrix,
       channel,
     )
-    each_step_adds_white(screen, first, [0; 3], 10_000)
-    prove needed(screen, first, [0; 3], 0, channel) == 0
+    each_step_adds_white(screen, first_matrix, [0; 3], 10_000)
+    prove needed(screen, first_matrix, [0; 3], 0, channel) == 0
   }
 }
 
@@ -237,10 +250,22 @@ proof fn needs_keep_their_sign(screen: Screen, shared: SharedScreen, signal: Sig
 }
 
 spec fn mixed_need(screen: Screen, shared: SharedScreen, signal: Signal, channel: Int) -> Int {
-  (first, curves, shares) = (shared.first.matrix, shared.first.curves, shared.shares)
-  curves[0].light(signal[0]) * needed(screen, first, first.red, shares[0], channel)
-    + curves[1].light(signal[1]) * needed(screen, first, first.green, shares[1], channel)
-    + curves[2].light(signal[2]) * needed(screen, first, first.blue, shares[2], channel)
+  (first_matrix, curves, shares) = (shared.first.matrix, shared.first.curves, shared.shares)
+  curves[0].light(signal[0]) * needed(screen, first_matrix, first_matrix.red, shares[0], channel)
+    + curves[1].light(signal[1]) * needed(
+      screen,
+      first_matrix,
+      first_matrix.green,
+      shares[1],
+      channel,
+    )
+    + curves[2].light(signal[2]) * needed(
+      screen,
+      first_matrix,
+      first_matrix.blue,
+      shares[2],
+      channel,
+    )
 }
 
 proof fn needs_follow_the_lights(
@@ -252,25 +277,25 @@ proof fn needs_follow_the_lights(
   claim amount_for(shared.exact_color(signal), screen.matrix, channel).numerator
     == shared.white.value() * candela * mixed_need(screen, shared, signal, channel)
 
-  (first, curves, shares) = (shared.first.matrix, shared.first.curves, shared.shares)
+  (first_matrix, curves, shares) = (shared.first.matrix, shared.first.curves, shared.shares)
   gain = shared.white.value() * candela
   amounts_add_up(
     shared.exact_color(signal),
     gain * curves[0].light(signal[0]),
-    paler_exact(first, first.red, shares[0]),
+    paler_exact(first_matrix, first_matrix.red, shares[0]),
     gain * curves[1].light(signal[1]),
-    paler_exact(first, first.green, shares[1]),
+    paler_exact(first_matrix, first_matrix.green, shares[1]),
     gain * curves[2].light(signal[2]),
-    paler_exact(first, first.blue, shares[2]),
+    paler_exact(first_matrix, first_matrix.blue, shares[2]),
     screen.matrix,
     channel,
   )
 }
 
-pub proof fn least_is_at_most_all(shares: [Share; 3], screens: [Screen], first: Matrix) {
-  require are_least(shares, screens, first)
-  claim every screen in screens { mixes_all(screen, first, [10_000; 3]) } by {
-    all_white_is_enough_if_any_is(screen, first, shares)
+pub proof fn least_is_at_most_all(shares: [Share; 3], screens: [Screen], first_matrix: Matrix) {
+  require are_least(shares, screens, first_matrix)
+  claim every screen in screens { mixes_all(screen, first_matrix, [10_000; 3]) } by {
+    all_white_is_enough_if_any_is(screen, first_matrix, shares)
   }
 }
 

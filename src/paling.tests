@@ -3,7 +3,7 @@ import ./fixtures { diagonal, screen_of }
 // Returns none if a screen falls short.
 fn shares_for(matrices: [Matrix]) -> [Share; 3]? {
   screens = matrices.map(matrix => screen_of(matrix))
-  if screens.any(screen => falls_short(screen, matrices[0])) { return none }
+  if screens.any(screen => needs_more_than_all_white(screen, matrices[0])) { return none }
   least_shares(screens, matrices[0])
 }
 
