@@ -1,11 +1,11 @@
 // Links two screens: finds the signals that make the target show what the source shows.
 import ./curve { Curve, Drive, Light, light_stays_in_range }
-import ./exact { ExactAmount, amount_for }
 import ./grid { Grid }
 import ./likeness { looks_same }
 import ./need { Need, is_in_range, rounded }
 import ./screen { Screen, Signal }
 import ./source { Source }
+import ./spec_amount { SpecAmount, amount_for, mixed_color_needs_its_lights }
 
 pub data Link { source: Source, target: Screen }
 
@@ -62,7 +62,7 @@ pub fn Table.new(take link: Link, grid: Grid) -> Table {
 
 // Returns the light that each of the target's channels needs, to match the source's color.
 pub fn Link.needs(self, signal: Signal) -> [Need; 3] {
-  claim every channel in 0..3 { result[channel].exact() == @need(signal, channel) }
+  claim every channel in 0..3 { result[channel].to_spec() == @need(signal, channel) }
 
   @source.needs(signal, @target.matrix)
 }
@@ -91,14 +91,14 @@ fn Link.correct(self, signal: Signal) -> Correction {
 }
 
 fn best_drive(curve: Curve, needed: Need, uncorrected: Drive) -> Drive {
-  claim curve.is_nearest(result, rounded(needed.exact()))
+  claim curve.is_nearest(result, rounded(needed.to_spec()))
 
   proof light_stays_in_range(curve)
   curve.drive_for(needed.clip(curve), uncorrected)
 }
 
-pub spec fn Link.need(self, signal: Signal, channel: Int) -> ExactAmount {
-  amount_for(@source.exact_color(signal), @target.matrix, channel)
+pub spec fn Link.need(self, signal: Signal, channel: Int) -> SpecAmount {
+  amount_for(@source.spec_color(signal), @target.matrix, channel)
 }
 
 // The positions of the sampled colors that are outside the target's range.
@@ -120,7 +120,7 @@ pub spec fn Link.can_show(self, signal: Signal) -> Bool {
 // The target, when it's sent the corrected signal, looks the same as the source.
 spec fn Link.agrees(self, signal: Signal, corrected: Signal) -> Bool {
   opaque
-  looks_same(@source.exact_color(signal), @target.color_of(corrected))
+  looks_same(@source.spec_color(signal), @target.color_of(corrected))
 }
 
 // The color at this position is in range, but its entry doesn't make the screens agree.
@@ -140,7 +140,7 @@ spec fn Link.is_best(self, signal: Signal, corrected: Signal) -> Bool {
 
 // The target shows exactly the source's color for the signal, when it's sent the other one.
 spec fn Link.is_exact(self, signal: Signal, sent: Signal) -> Bool {
-  wanted = @source.exact_color(signal)
+  wanted = @source.spec_color(signal)
   every axis in 0..3 {
     @target.color_of(sent)[axis] * wanted.divisor == wanted.along(axis)
   }
@@ -152,7 +152,7 @@ pub proof fn a_matching_color_is_never_clipped(link: Link, signal: Signal, match
   claim link.can_show(signal)
 
   lights = link.target.lights(matching)
-  exact.mixed_color_needs_its_lights(link.source.exact_color(signal), link.target.matrix, lights)
+  mixed_color_needs_its_lights(link.source.spec_color(signal), link.target.matrix, lights)
 }
 
 // Nor is such a color missed, since its entry shows exactly that color.
@@ -168,7 +168,7 @@ pub proof fn a_matching_color_is_never_missed(
   claim link.agrees(signal, entry)
 
   lights = link.target.lights(matching)
-  exact.mixed_color_needs_its_lights(link.source.exact_color(signal), link.target.matrix, lights)
+  mixed_color_needs_its_lights(link.source.spec_color(signal), link.target.matrix, lights)
   prove every channel in 0..3 {
     link.target.curves[channel].light(entry[channel]) == lights[channel]
   } by {
@@ -181,7 +181,7 @@ pub proof fn a_matching_color_is_never_missed(
   }
 }
 
-proof fn whole_amount_is_met(amount: ExactAmount, curve: Curve, matching: Drive, nearest: Drive) {
+proof fn whole_amount_is_met(amount: SpecAmount, curve: Curve, matching: Drive, nearest: Drive) {
   require amount.denominator > 0, amount.numerator == curve.light(matching) * amount.denominator
   require curve.is_nearest(nearest, rounded(amount))
   claim curve.light(nearest) == curve.light(matching)

@@ -12,18 +12,18 @@ pub const units_per_candela = 100_000
 pub data Matrix { red: Primary, green: Primary, blue: Primary }
 
 // The X, Y and Z of mixed light. The unit is a Primary's times a Light's.
-pub type Color = [Coordinate; 3]
+pub type QuickColor = [Coordinate; 3]
 
 pub type Coordinate = Int where -max_coordinate <= it <= max_coordinate
 
 const max_coordinate = 3 * (1 << 31) * full_light
 
 // An exact amount of one channel's light, in a Light's units. It may be negative, or more than the
-// channel has.
-pub data Amount { numerator: i128, denominator: i128 }
+// channel has. spec_amount says how this and QuickColor differ from the other kinds.
+pub data QuickAmount { numerator: i128, denominator: i128 }
   where -max_numerator <= numerator <= max_numerator, 1 <= denominator <= max_denominator
 
-// These follow from the ranges of a Primary and a Color.
+// These follow from the ranges of a Primary and a QuickColor.
 const max_numerator: i128 = 1 << 125
 const max_denominator: i128 = 1 << 96
 
@@ -45,14 +45,14 @@ pub fn Matrix.determinant(self) -> i128 {
   triple_product([@red[0], @red[1], @red[2]], @green, @blue)
 }
 
-fn triple_product(a: Color, b: Primary, c: Primary) -> i128 {
+fn triple_product(a: QuickColor, b: Primary, c: Primary) -> i128 {
   i128(a[0]) * (i128(b[1]) * c[2] - i128(b[2]) * c[1])
     + i128(a[1]) * (i128(b[2]) * c[0] - i128(b[0]) * c[2])
     + i128(a[2]) * (i128(b[0]) * c[1] - i128(b[1]) * c[0])
 }
 
 // Returns the color that these amounts of red, green and blue light make together.
-pub fn Matrix.mix(self, lights: [Light; 3]) -> Color {
+pub fn Matrix.mix(self, lights: [Light; 3]) -> QuickColor {
   [@mix_axis(lights, 0), @mix_axis(lights, 1), @mix_axis(lights, 2)]
 }
 
@@ -63,7 +63,7 @@ fn Matrix.mix_axis(self, lights: [Light; 3], axis: Int) -> Coordinate {
 }
 
 // Returns the amounts of red, green and blue light that make a color, by Cramer's rule.
-pub fn Matrix.unmix(self, color: Color) -> [Amount; 3] {
+pub fn Matrix.unmix(self, color: QuickColor) -> [QuickAmount; 3] {
   proved require @is_invertible()
   claim @makes(result, color)
 
@@ -76,7 +76,7 @@ pub fn Matrix.unmix(self, color: Color) -> [Amount; 3] {
 }
 
 // These amounts of red, green and blue add up to exactly this color.
-pub spec fn Matrix.makes(self, amounts: [Amount; 3], color: Color) -> Bool {
+pub spec fn Matrix.makes(self, amounts: [QuickAmount; 3], color: QuickColor) -> Bool {
   (r, g, b) = (amounts[0], amounts[1], amounts[2])
   r.denominator == g.denominator == b.denominator and every axis in 0..3 {
     r.numerator * @red[axis] + g.numerator * @green[axis] + b.numerator * @blue[axis]
@@ -91,14 +91,14 @@ pub proof fn unmixing_undoes_mixing(matrix: Matrix, lights: [Light; 3]) {
   }
 }
 
-fn ratio(numerator: i128, denominator: i128) -> Amount {
+fn ratio(numerator: i128, denominator: i128) -> QuickAmount {
   require -max_numerator <= numerator <= max_numerator
   require -max_denominator <= denominator <= max_denominator, denominator != 0
 
   if denominator < 0 {
-    Amount { numerator: -numerator, denominator: -denominator }
+    QuickAmount { numerator: -numerator, denominator: -denominator }
   } else {
-    Amount { numerator, denominator }
+    QuickAmount { numerator, denominator }
   }
 }
 

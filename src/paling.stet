@@ -3,11 +3,11 @@
 part paling_lemmas
 
 import ./curve
-import ./exact { ExactColor, amount_for, amounts_add_up }
 import ./likeness { candela }
 import ./matrix { Matrix, Primary }
 import ./screen { Screen, Signal }
 import ./shared_screen { Share, SharedScreen, paler, paler_primary, white_signal, whole_share }
+import ./spec_amount { SpecColor, amount_for, amounts_add_up }
 
 // Whether 100% of white isn't enough for this screen to show one of the first's primaries.
 pub fn needs_more_than_all_white(screen: Screen, first_matrix: Matrix) -> Bool {
@@ -98,11 +98,11 @@ spec fn needed(
   channel: Int,
 ) -> Int {
   opaque
-  amount_for(paler_exact(first_matrix, primary, share), screen.matrix, channel).numerator
+  amount_for(paler_spec_color(first_matrix, primary, share), screen.matrix, channel).numerator
 }
 
-spec fn paler_exact(first_matrix: Matrix, primary: Primary, share: Int) -> ExactColor {
-  ExactColor {
+spec fn paler_spec_color(first_matrix: Matrix, primary: Primary, share: Int) -> SpecColor {
+  SpecColor {
     x: paler_primary(first_matrix, primary, share, 0),
     y: paler_primary(first_matrix, primary, share, 1),
     z: paler_primary(first_matrix, primary, share, 2),

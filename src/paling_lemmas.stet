@@ -50,13 +50,13 @@ pub proof fn all_white_is_enough_if_any_is(
   // The primaries add up to white, so white needs no negative amount either.
   prove every channel in 0..3 { needed(screen, first_matrix, [0; 3], 1, channel) >= 0 } by {
     amounts_add_up(
-      paler_exact(first_matrix, [0; 3], 10_000),
+      paler_spec_color(first_matrix, [0; 3], 10_000),
       1,
-      paler_exact(first_matrix, first_matrix.red, 0),
+      paler_spec_color(first_matrix, first_matrix.red, 0),
       1,
-      paler_exact(first_matrix, first_matrix.green, 0),
+      paler_spec_color(first_matrix, first_matrix.green, 0),
       1,
-      paler_exact(first_matrix, first_matrix.blue, 0),
+      paler_spec_color(first_matrix, first_matrix.blue, 0),
       screen.matrix,
       channel,
     )
@@ -99,8 +99,9 @@ proof fn each_step_adds_white(screen: Screen, first_matrix: Matrix, primary: Pri
       == needed(screen, first_matrix, primary, 0, channel)
         + share * needed(screen, first_matrix, [0; 3], 1, channel)
   } by {
-    (own, white) = (paler_exact(first_matrix, primary, 0), paler_exact(first_matrix, [0; 3], 1))
-    paled = paler_exact(first_matrix, primary, share)
+    (own, white) =
+      (paler_spec_color(first_matrix, primary, 0), paler_spec_color(first_matrix, [0; 3], 1))
+    paled = paler_spec_color(first_matrix, primary, share)
     amounts_add_up(paled, 1, own, share, white, 0, white, screen.matrix, channel)
   }
 }
@@ -116,8 +117,8 @@ pub proof fn white_needs_the_most(
 ) {
   require mixes_lit(screen, shared.first, shared.shares), 0 <= channel < 3
   claim 0
-    <= amount_for(shared.exact_color(signal), screen.matrix, channel).numerator
-    <= amount_for(shared.exact_color(white_signal), screen.matrix, channel).numerator
+    <= amount_for(shared.spec_color(signal), screen.matrix, channel).numerator
+    <= amount_for(shared.spec_color(white_signal), screen.matrix, channel).numerator
 
   curves = shared.first.curves
   curve.light_stays_in_range(curves[0])
@@ -160,14 +161,14 @@ pub proof fn a_primary_needs_less_than_none(screen: Screen, shared: SharedScreen
 
 spec fn needs_less_than_none(screen: Screen, shared: SharedScreen, signal: Signal) -> Bool {
   any channel in 0..3 {
-    amount_for(shared.exact_color(signal), screen.matrix, channel).numerator < 0
+    amount_for(shared.spec_color(signal), screen.matrix, channel).numerator < 0
   }
 }
 
 proof fn needs_keep_their_sign(screen: Screen, shared: SharedScreen, signal: Signal) {
   claim every channel in 0..3 {
     if mixed_need(screen, shared, signal, channel) < 0 {
-      amount_for(shared.exact_color(signal), screen.matrix, channel).numerator < 0
+      amount_for(shared.spec_color(signal), screen.matrix, channel).numerator < 0
     }
   } by {
     needs_follow_the_lights(screen, shared, signal, channel)
@@ -180,19 +181,19 @@ proof fn needs_follow_the_lights(
   signal: Signal,
   channel: Int,
 ) {
-  claim amount_for(shared.exact_color(signal), screen.matrix, channel).numerator
+  claim amount_for(shared.spec_color(signal), screen.matrix, channel).numerator
     == shared.white.value() * candela * mixed_need(screen, shared, signal, channel)
 
   (first_matrix, curves, shares) = (shared.first.matrix, shared.first.curves, shared.shares)
   gain = shared.white.value() * candela
   amounts_add_up(
-    shared.exact_color(signal),
+    shared.spec_color(signal),
     gain * curves[0].light(signal[0]),
-    paler_exact(first_matrix, first_matrix.red, shares[0]),
+    paler_spec_color(first_matrix, first_matrix.red, shares[0]),
     gain * curves[1].light(signal[1]),
-    paler_exact(first_matrix, first_matrix.green, shares[1]),
+    paler_spec_color(first_matrix, first_matrix.green, shares[1]),
     gain * curves[2].light(signal[2]),
-    paler_exact(first_matrix, first_matrix.blue, shares[2]),
+    paler_spec_color(first_matrix, first_matrix.blue, shares[2]),
     screen.matrix,
     channel,
   )

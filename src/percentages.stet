@@ -7,7 +7,7 @@ pub data Percentages { shares: [Share; 3] }
 pub Percentages is Shown {
   fn text(self) -> Text {
     [red, green, blue] = @shares
-    "{percent(red)},{percent(green)},{percent(blue)}"
+    "{show_share(red)},{show_share(green)},{show_share(blue)}"
   }
 }
 
@@ -16,19 +16,19 @@ pub Percentages is FromText {
 
   fn read(text: Str) -> Percentages? {
     [red, green, blue] = text.split(',').list() else return none
-    Percentages { shares: [try read_percent(red), try read_percent(green), try read_percent(blue)] }
+    Percentages { shares: [try read_share(red), try read_share(green), try read_share(blue)] }
   }
 }
 
-// It has two decimal places, and no percent sign.
-pub fn percent(share: Share) -> Text {
-  claim read_percent(result) == some(share)
+// Gives a share in percent. It has two decimal places, and no percent sign.
+pub fn show_share(share: Share) -> Text {
+  claim read_share(result) == some(share)
 
   proof number_reads_back(share % 100, 2)
   "{share / 100}.{(share % 100).zero_pad(2)}"
 }
 
-fn read_percent(text: Str) -> Share? {
+fn read_share(text: Str) -> Share? {
   (before_point, after_point) = text.cut('.')
   whole = try before_point.parse_digits_max(10, 100)
   places = after_point else return Share(100 * whole)

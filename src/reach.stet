@@ -1,9 +1,10 @@
 // A screen's reach is the brightest shared white that it can show, in whole cd/m².
 import big { Integer }
+import ./big_amount { BigAmount }
 import ./curve { Curve }
-import ./exact { ExactAmount, FineAmount, amount_for, amounts_add_up }
 import ./screen { Screen }
 import ./shared_screen { SharedScreen, White, shared_color, white_signal }
+import ./spec_amount { SpecAmount, amount_for, amounts_add_up }
 
 // It's none if there's no highest, since that white needs no positive amount of any channel.
 pub type Reach = Integer?
@@ -29,9 +30,9 @@ pub fn reach_of(screen: Screen, shared: SharedScreen) -> Reach {
 }
 
 // The channel needs this amount for a white of that many cd/m².
-fn channel_reach(curve: Curve, amount: FineAmount, white: White) -> Reach {
+fn channel_reach(curve: Curve, amount: BigAmount, white: White) -> Reach {
   claim every other: White {
-    covers(result, other) == fits_if_scaled(amount.exact(), other.value(), white.value(), curve)
+    covers(result, other) == fits_if_scaled(amount.to_spec(), other.value(), white.value(), curve)
   }
 
   if amount.numerator.sign() <= 0 { return none }
@@ -89,12 +90,12 @@ pub spec fn can_reach(screen: Screen, shared: SharedScreen, white: Integer) -> B
   }
 }
 
-spec fn is_within_top(amount: ExactAmount, curve: Curve) -> Bool {
+spec fn is_within_top(amount: SpecAmount, curve: Curve) -> Bool {
   amount.numerator <= curve.brightest() * amount.denominator
 }
 
 // The amount is within the curve's top, once it's multiplied by one number and divided by another.
-spec fn fits_if_scaled(amount: ExactAmount, times: Int, over: Int, curve: Curve) -> Bool {
+spec fn fits_if_scaled(amount: SpecAmount, times: Int, over: Int, curve: Curve) -> Bool {
   opaque
   times * amount.numerator <= over * curve.brightest() * amount.denominator
 }
@@ -103,7 +104,7 @@ proof fn needs_grow_with_white(screen: Screen, shared: SharedScreen, white: Int,
   require 0 <= channel < 3
 
   spec color = shared_color(shared.first, shared.shares, white, white_signal)
-  spec own = shared.exact_color(white_signal)
+  spec own = shared.spec_color(white_signal)
   claim is_within_top(amount_for(color, screen.matrix, channel), screen.curves[channel])
     == fits_if_scaled(
       amount_for(own, screen.matrix, channel),

@@ -12,20 +12,20 @@ pub const reading_units_per_candela = 1_000_000_000_000
 // This is far more than a profile can hold, and leaves room to subtract one reading from another.
 const max_units = 1_000_000 * reading_units_per_candela
 
-type Candelas = Decimal(12)
+type MeasuredCandelas = Decimal(12)
 
 // One of a reading's numbers, as a file gives it. Any further decimal places are rounded.
 pub data Cell { units: Units }
 
 pub Cell is Shown {
-  fn text(self) -> Text { Candelas.units(@units).text() }
+  fn text(self) -> Text { MeasuredCandelas.units(@units).text() }
 }
 
 pub Cell is FromText {
   misfit = "must be a number from -1,000,000 to 1,000,000"
 
   fn read(text: Str) -> Cell? {
-    candelas = try Candelas.from_float(try text.to_float(), :half_up)
+    candelas = try MeasuredCandelas.from_float(try text.to_float(), :half_up)
     Cell { units: try Units.of(candelas.units) }
   }
 }

@@ -93,13 +93,13 @@ pub fn clipped_line(table: Table, index: Size) -> Text {
 fn excess(needed: Need, curve: Curve) -> Text? {
   light = needed.to_float()
   match needed.fit(curve) {
-    :below => "{percent(F64(curve.darkest()) - light)} under"
-    :above => "{percent(light - F64(curve.brightest()))} over"
+    :below => "{percent_of_full_light(F64(curve.darkest()) - light)} under"
+    :above => "{percent_of_full_light(light - F64(curve.brightest()))} over"
     :within => none
   }
 }
 
-fn percent(light: F64) -> Text {
+fn percent_of_full_light(light: F64) -> Text {
   share = 100.0 * light / F64(full_light)
   if share < 0.01 { "<0.01%" } else { "{share.to_fixed(2)}%" }
 }
@@ -143,7 +143,7 @@ spec fn in_percent(share: Share) -> [u8] {
   decimal(share / 100) + ".".bytes + zero_padded(share % 100, 2) + "%".bytes
 }
 
-fn share_text(share: Share) -> Text { "{percentages.percent(share)}%" }
+fn share_text(share: Share) -> Text { "{percentages.show_share(share)}%" }
 
 pub fn reach_line(table_name: Str, reach: Reach) -> Text {
   name = printf.replace_control_chars(table_name)

@@ -2,7 +2,7 @@
 // one only from curves that never run backward and a matrix that can be inverted.
 import ./curve { Curve, CurveFault, Drive, Light }
 import ./fixed
-import ./matrix { Color, Matrix }
+import ./matrix { Matrix, QuickColor }
 import ./profile { Profile }
 import ./signature { Signature }
 import ./tags { Channel }
@@ -51,7 +51,7 @@ pub fn faults(profile: Profile) -> List<Fault> {
 }
 
 // Returns the color that the screen shows for a signal.
-pub fn Screen.color_of(self, signal: Signal) -> Color {
+pub fn Screen.color_of(self, signal: Signal) -> QuickColor {
   claim every axis in 0..3 {
     result[axis]
       == @curves[0].light(signal[0]) * @matrix.red[axis]

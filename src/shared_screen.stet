@@ -1,11 +1,12 @@
 // The imagined screen that `align` makes the real ones match. It's the first of them, with its
 // curves, made paler and then dimmer.
 import big { Integer }
+import ./big_amount { BigColor }
 import ./curve { Light, full_drive }
-import ./exact { ExactColor, FineColor }
 import ./likeness { candela }
-import ./matrix { Color, Matrix, Primary }
+import ./matrix { Matrix, Primary, QuickColor }
 import ./screen { Screen, Signal }
+import ./spec_amount { SpecColor }
 
 // How much of the first screen's white is added to a primary, in steps of 0.01%.
 pub type Share = Int where 0 <= it <= whole_share
@@ -39,15 +40,15 @@ pub fn SharedScreen.with_white(self, white: White) -> SharedScreen {
   SharedScreen { ..self, white }
 }
 
-pub fn SharedScreen.color_of(self, signal: Signal) -> FineColor {
-  claim result.exact() == @exact_color(signal)
+pub fn SharedScreen.color_of(self, signal: Signal) -> BigColor {
+  claim result.to_spec() == @spec_color(signal)
 
   lights = @first.lights(signal)
   gain = @white.mul_int(candela)
   x = gain.mul(Integer.from_i128(mix_paler(@first, @shares, lights, 0)))
   y = gain.mul(Integer.from_i128(mix_paler(@first, @shares, lights, 1)))
   z = gain.mul(Integer.from_i128(mix_paler(@first, @shares, lights, 2)))
-  FineColor([x, y, z], mix_paler(@first, @shares, @first.lights(white_signal), 1))
+  BigColor([x, y, z], mix_paler(@first, @shares, @first.lights(white_signal), 1))
 }
 
 // Returns the X, Y or Z that these lights make on the paler screen, times `whole_share`.
@@ -61,7 +62,7 @@ fn mix_paler(first: Screen, shares: [Share; 3], lights: [Light; 3], axis: Int) -
 }
 
 // Returns a primary with a share of the matrix's white added, times `whole_share`.
-pub fn paler(matrix: Matrix, primary: Primary, share: Share) -> Color {
+pub fn paler(matrix: Matrix, primary: Primary, share: Share) -> QuickColor {
   claim every axis in 0..3 { result[axis] == paler_primary(matrix, primary, share, axis) }
 
   (r, g, b) = (matrix.red, matrix.green, matrix.blue)
@@ -72,7 +73,7 @@ pub fn paler(matrix: Matrix, primary: Primary, share: Share) -> Color {
   ]
 }
 
-pub spec fn SharedScreen.exact_color(self, signal: Signal) -> ExactColor {
+pub spec fn SharedScreen.spec_color(self, signal: Signal) -> SpecColor {
   shared_color(@first, @shares, @white.value(), signal)
 }
 
@@ -82,8 +83,8 @@ pub spec fn shared_color(
   shares: [Share; 3],
   white: Int,
   signal: Signal,
-) -> ExactColor {
-  ExactColor {
+) -> SpecColor {
+  SpecColor {
     x: white * candela * paler_color(first, shares, signal, 0),
     y: white * candela * paler_color(first, shares, signal, 1),
     z: white * candela * paler_color(first, shares, signal, 2),
@@ -104,6 +105,6 @@ pub spec fn paler_primary(matrix: Matrix, primary: Primary, share: Int, axis: In
 
 // The shared white is the luminance of 255,255,255.
 pub proof fn white_has_its_luminance(screen: SharedScreen) {
-  claim screen.exact_color(white_signal).y
-    == screen.white.value() * candela * screen.exact_color(white_signal).divisor
+  claim screen.spec_color(white_signal).y
+    == screen.white.value() * candela * screen.spec_color(white_signal).divisor
 }

@@ -4,7 +4,7 @@ fn shared(first: Screen, shares: [Share; 3], white: Int) -> SharedScreen? {
   SharedScreen.of(first, shares, Integer.from_int(white))
 }
 
-fn in_candelas(color: FineColor) -> List<F64> {
+fn in_candelas(color: BigColor) -> List<F64> {
   color.xyz.filter_map(top => top.divide_to_float(color.divisor.mul_int(candela)))
 }
 

@@ -1,17 +1,18 @@
 // What a table makes its screen match: another real screen, or the one that several share.
-import ./exact { ExactColor, amount_for }
+import ./big_amount
 import ./likeness
-import ./matrix { Color, Matrix }
+import ./matrix { Matrix, QuickColor }
 import ./need { Need }
 import ./screen { Screen, Signal }
 import ./shared_screen { SharedScreen }
+import ./spec_amount { SpecColor, amount_for }
 
 pub type Source = real(Screen) | shared(SharedScreen)
 
-pub spec fn Source.exact_color(self, signal: Signal) -> ExactColor {
+pub spec fn Source.spec_color(self, signal: Signal) -> SpecColor {
   match self {
-    :real(screen) => exact.of_color(screen.color_of(signal))
-    :shared(screen) => screen.exact_color(signal)
+    :real(screen) => spec_amount.of_color(screen.color_of(signal))
+    :shared(screen) => screen.spec_color(signal)
   }
 }
 
@@ -19,33 +20,33 @@ pub spec fn Source.exact_color(self, signal: Signal) -> ExactColor {
 pub fn Source.needs(self, signal: Signal, matrix: Matrix) -> [Need; 3] {
   proved require not matrix.is_singular()
   claim every channel in 0..3 {
-    result[channel].exact() == amount_for(@exact_color(signal), matrix, channel)
+    result[channel].to_spec() == amount_for(@spec_color(signal), matrix, channel)
   }
 
   match self {
     :real(screen) => {
       [red, green, blue] = matrix.unmix(screen.color_of(signal))
-      [:small(red), :small(green), :small(blue)]
+      [:quick(red), :quick(green), :quick(blue)]
     }
     :shared(screen) => {
       [red, green, blue] = screen.color_of(signal).unmix(matrix)
-      [:large(red), :large(green), :large(blue)]
+      [:big(red), :big(green), :big(blue)]
     }
   }
 }
 
-pub fn Source.is_match(self, signal: Signal, shown: Color) -> Bool {
-  claim result == likeness.looks_same(@exact_color(signal), shown)
+pub fn Source.is_match(self, signal: Signal, shown: QuickColor) -> Bool {
+  claim result == likeness.looks_same(@spec_color(signal), shown)
 
   match self {
     :real(screen) => likeness.is_match(screen.color_of(signal), shown)
-    :shared(screen) => likeness.is_fine_match(screen.color_of(signal), shown)
+    :shared(screen) => likeness.is_big_match(screen.color_of(signal), shown)
   }
 }
 
-// Returns how far the shown X, Y or Z is above the signal's, in a Color's units, or none if it's
-// near enough.
-pub fn Source.error(self, signal: Signal, shown: Color, axis: Int) -> F64? {
+// Returns how far the shown X, Y or Z is above the signal's, in a QuickColor's units, or none if
+// it's near enough.
+pub fn Source.error(self, signal: Signal, shown: QuickColor, axis: Int) -> F64? {
   require 0 <= axis < 3
 
   match self {
@@ -56,8 +57,8 @@ pub fn Source.error(self, signal: Signal, shown: Color, axis: Int) -> F64? {
     }
     :shared(screen) => {
       color = screen.color_of(signal)
-      if likeness.is_fine_near(color.xyz[axis], color.divisor, shown[axis]) { return none }
-      exact.to_float(color.divisor.mul_int(shown[axis]).sub(color.xyz[axis]), color.divisor)
+      if likeness.is_big_near(color.xyz[axis], color.divisor, shown[axis]) { return none }
+      big_amount.to_float(color.divisor.mul_int(shown[axis]).sub(color.xyz[axis]), color.divisor)
     }
   }
 }

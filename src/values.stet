@@ -5,9 +5,9 @@ import system
 import ./fixed
 import ./tags { Kind }
 
-// A curve's sample, and a matrix's entry. Their units are the numbers that a tag holds.
+// A curve's sample, and a matrix's entry in cd/m². Their units are the numbers that a tag holds.
 type Sample = Decimal(8)
-type Candelas = Decimal(5)
+type MatrixEntry = Decimal(5)
 
 // Returns none for an unknown tag, or for bytes that aren't a value of this kind.
 pub fn show(kind: Kind, bytes: [u8]) -> Text? {
@@ -15,7 +15,7 @@ pub fn show(kind: Kind, bytes: [u8]) -> Text? {
   match kind {
     :text => printf.replace_control_chars(try bytes.utf8())
     :curve => show_numbers<Sample>(try fixed.decode(bytes))
-    :matrix => show_numbers<Candelas>(try fixed.decode(bytes))
+    :matrix => show_numbers<MatrixEntry>(try fixed.decode(bytes))
     :unknown => none
   }
 }
@@ -51,7 +51,7 @@ pub fn parse(kind: Kind, text: Str) -> List<u8> {
   bytes = match kind {
     :text => parse_text(text).into_bytes()
     :curve => fixed.encode(text.words().map(word => parse_number<Sample>(word)))
-    :matrix => fixed.encode(text.words().map(word => parse_number<Candelas>(word)))
+    :matrix => fixed.encode(text.words().map(word => parse_number<MatrixEntry>(word)))
     :unknown => fail ValueError.unknown_tag
   }
 
