@@ -4,56 +4,22 @@ import server/scenarios {
   write_file,
 }
 import file_details
-import io
 import sim
 import system
-import ./fixtures { cliff, diagonal, profile_of }
+import ./fixtures { cliff, diagonal }
+import ./machine {
+  Monitor, examples, make_folder, make_link, names_in, not_replaced, refused, set_mode,
+  three_screens, unchanging_table, with_screens, write_profile,
+}
 import ./profile { Profile, Span, Tag }
 import ./profile_format
 import ./tags
-
-const laptop: [u8] = embed "../examples/laptop.csv"
-const office: [u8] = embed "../examples/office.csv"
-
-// The fewest readings. Above black, the channels' luminances add up to 100 cd/m².
-const desk = """
-  red,green,blue,X,Y,Z
-  0,0,0,0.1,0.1,0.1
-  255,0,0,41.1,21.1,2.1
-  0,255,0,36.1,72.1,12.1
-  0,0,255,18.1,7.1,95.1
-
-  """
 
 // Red's luminance drops by 0.001 cd/m², which is within a meter's noise.
 const dip = "5,0,0,0.108,0.104,0.1\n6,0,0,0.108,0.103,0.1\n"
 const dip_fault = "runs backward at sample 7 of 256"
 
-// Runs a test on a machine that has two screens' measurements and profiles.
-fn with_tool(scene: fn()) {
-  scenarios.run(main, autostart: false, () => {
-    write_file("laptop.csv", laptop)
-    write_file("office.csv", office)
-    expect run_command("build laptop.csv -o laptop --name Laptop") == CommandResult {}
-    expect run_command("build office.csv -o office") == CommandResult {}
-    scene()
-  })
-}
-
-// Runs a test on a machine that has the desk's profile, and its measurements with and without a
-// dip.
-fn with_desk(scene: fn()) {
-  scenarios.run(main, autostart: false, () => {
-    write_file("desk.csv", desk)
-    write_file("dip.csv", "{desk}{dip}")
-    expect run_command("build desk.csv -o desk.mprf") == CommandResult {}
-    scene()
-  })
-}
-
-fn refused(message: Str) -> CommandResult {
-  CommandResult { exit_code: 1, stderr: "monlink: {message}\n" }
-}
+fn write_dip() { write_file("dip.csv", "{Monitor.left.csv()}{dip}") }
 
 fn saved_profile(path: Str) -> Profile {
   profile_format.decode(read_file_bytes(path) else []) catch e { panic("{e}") }
@@ -63,18 +29,18 @@ const foreign = Signature { code: 0x00ff1b0a }
 
 // Adds a tag as another tool might, whose bytes straddle the laptop's name and its red curve.
 fn add_foreign_tag() {
-  before = saved_profile("laptop")
+  before = saved_profile("laptop.mprf")
   tag = Tag { signature: foreign, span: Span { offset: 3, size: 5 } }
   after = Profile.from_parts(before.tags + [tag], before.data) catch e { panic("{e}") }
-  write_file("laptop", profile_format.encode(after))
+  write_file("laptop.mprf", profile_format.encode(after))
 }
 
 test "building over a profile replaces what's measured, and keeps the rest" with scenarios {
-  with_tool(() => {
+  with_screens(examples, () => {
     add_foreign_tag()
-    expect run_command("build office.csv -o laptop") == CommandResult {}
-    rebuilt = saved_profile("laptop")
-    fresh = saved_profile("office")
+    expect run_command("build office.csv -o laptop.mprf") == CommandResult {}
+    rebuilt = saved_profile("laptop.mprf")
+    fresh = saved_profile("office.mprf")
     for tag in fresh.tags {
       expect rebuilt.get(tag.signature) == fresh.get(tag.signature)
     }
@@ -85,16 +51,16 @@ test "building over a profile replaces what's measured, and keeps the rest" with
 }
 
 test "build won't write over a file that isn't a profile" with scenarios {
-  with_tool(() => {
+  with_screens(examples, () => {
     expect run_command("build laptop.csv -o laptop.csv")
       == refused("laptop.csv: it isn't a profile")
-    expect read_file_bytes("laptop.csv") == some(copy laptop)
+    expect read_file("laptop.csv") == Monitor.laptop.csv()
   })
 }
 
 test "build tells of ignored patches and backward readings" with scenarios {
-  with_tool(() => {
-    write_file("noisy.csv", concat([laptop, "9,9,9,1,1,1\n0,129,0,1,1,1\n"]))
+  with_screens(examples, () => {
+    write_file("noisy.csv", concat([Monitor.laptop.csv(), "9,9,9,1,1,1\n0,129,0,1,1,1\n"]))
     expect run_command("build noisy.csv -o noisy") == CommandResult {
       stderr: """
         monlink: warning: noisy can't be linked: curve gcrv runs backward at sample 130 of 256
@@ -111,10 +77,10 @@ test "readings that run backward in any channel end in a blocked link" with scen
     ("0,129,0,1,18.010,1", "gcrv runs backward at sample 130"),
     ("0,0,254,1,15.811,1", "bcrv runs backward at sample 256"),
   )
-  with_tool(() => {
-    write_file("noisy.csv", concat([laptop, row]))
+  with_screens(examples, () => {
+    write_file("noisy.csv", concat([Monitor.laptop.csv(), row]))
     expect run_command("build noisy.csv -o noisy").exit_code == 0
-    expect run_command("link office noisy -o out.cube")
+    expect run_command("link office.mprf noisy -o out.cube")
       == refused("noisy can't be linked: curve {fault} of 256")
     expect read_file("out.cube") is none
   })
@@ -122,47 +88,52 @@ test "readings that run backward in any channel end in a blocked link" with scen
 
 test "a dip doesn't cost a profile that can be linked" with scenarios {
   options = each("", "--name Noisy")
-  with_desk(() => {
-    before = read_file_bytes("desk.mprf")
-    expect run_command("build dip.csv -o desk.mprf {options}") == CommandResult {
+  with_screens([:left], () => {
+    write_dip()
+    before = read_file_bytes("left.mprf")
+    expect run_command("build dip.csv -o left.mprf {options}") == CommandResult {
       exit_code: 1,
       stderr: """
-        monlink: desk.mprf: the new profile couldn't be linked: curve rcrv {dip_fault}
-        monlink: desk.mprf: the old profile was kept
+        monlink: left.mprf: the new profile couldn't be linked: curve rcrv {dip_fault}
+        monlink: left.mprf: the old profile was kept
 
         """,
     }
 
-    expect read_file_bytes("desk.mprf") == before
+    expect read_file_bytes("left.mprf") == before
   })
 }
 
 test "a build that's refused gives each fault of the new profile" with scenarios {
-  with_desk(() => {
+  with_screens([:left], () => {
     // Blue reads just as red does, and is brighter at 254 than at 255.
-    twins = desk.replace("18.1,7.1,95.1", "41.1,21.1,2.1")
+    twins = Monitor.left.csv().replace("18.1,7.1,95.1", "41.1,21.1,2.1")
     write_file("bad.csv", "{twins}{dip}0,0,254,42,22,2\n")
-    expect run_command("build bad.csv -o desk.mprf").stderr == """
-      monlink: desk.mprf: the new profile couldn't be linked: curve rcrv {dip_fault}
-      monlink: desk.mprf: the new profile couldn't be linked: curve bcrv runs backward at sample 256 of 256
-      monlink: desk.mprf: the new profile couldn't be linked: matrix mtrx can't be inverted
-      monlink: desk.mprf: the old profile was kept
+    expect run_command("build bad.csv -o left.mprf").stderr == """
+      monlink: left.mprf: the new profile couldn't be linked: curve rcrv {dip_fault}
+      monlink: left.mprf: the new profile couldn't be linked: curve bcrv runs backward at sample 256 of 256
+      monlink: left.mprf: the new profile couldn't be linked: matrix mtrx can't be inverted
+      monlink: left.mprf: the old profile was kept
 
       """
   })
 }
 
 test "a dip doesn't replace a good profile that's built at the same time" with scenarios {
-  (noisy, good) = ("build dip.csv -o new", "build desk.csv -o new")
+  (noisy, good) = ("build dip.csv -o new", "build left.csv -o new")
   (first, second) = each((noisy, good), (good, noisy))
-  with_desk(() => check_concurrent(first, second))
+  with_screens([:left], () => {
+    write_dip()
+    check_concurrent(first, second)
+  })
 }
 
 test "a dip is saved in a new file, an empty one, or a profile that's blocked" with scenarios {
-  out = each("new.mprf", "empty.mprf", "desk.mprf")
-  with_desk(() => {
+  out = each("new.mprf", "empty.mprf", "left.mprf")
+  with_screens([:left], () => {
+    write_dip()
     write_file("empty.mprf", "")
-    expect run_command("remove desk.mprf mtrx").exit_code == 0
+    expect run_command("remove left.mprf mtrx").exit_code == 0
     expect run_command("build dip.csv -o {out}") == CommandResult {
       stderr: "monlink: warning: {out} can't be linked: curve rcrv {dip_fault}\n",
     }
@@ -180,20 +151,21 @@ test "a white that's boosted or dimmed is saved as before, with a warning" with 
     ("255,255,255,190.1,200.1,218.1\n", "200.00", "1 patch"),
     ("255,255,255,91,95.5,104\n255,255,255,90,94.5,103\n", "94.90", "2 patches"),
   )
-  with_desk(() => {
-    write_file("white.csv", "{desk}{rows}")
+  with_screens([:left], () => {
+    write_file("white.csv", "{Monitor.left.csv()}{rows}")
     note = "monlink: note: ignored {ignored} of mixed color\n"
     expect run_command("build white.csv -o white.mprf")
       == CommandResult { stderr: "{white_warning(white, "100.00")}{note}" }
-    expect read_file_bytes("white.mprf") == read_file_bytes("desk.mprf")
+    expect read_file_bytes("white.mprf") == read_file_bytes("left.mprf")
   })
 }
 
 test "a build warns of white only if it saves, even a profile that's blocked" with scenarios {
-  with_desk(() => {
-    write_file("both.csv", "{desk}{dip}255,255,255,0,-1000000,0\n")
+  with_screens([:left], () => {
+    write_dip()
+    write_file("both.csv", "{Monitor.left.csv()}{dip}255,255,255,0,-1000000,0\n")
     warning = white_warning("-1000000.10", "100.00")
-    expect run_command("build both.csv -o desk.mprf") == run_command("build dip.csv -o desk.mprf")
+    expect run_command("build both.csv -o left.mprf") == run_command("build dip.csv -o left.mprf")
     saved = run_command("build both.csv -o new.mprf")
     expect saved.exit_code == 0
       and saved.stderr.contains(dip_fault)
@@ -235,15 +207,15 @@ test "a build warns if, and only if, white is more than 5% off" (
   ]
   is_off = 100 * white > 105 * sum or 100 * white < 95 * sum
   warning = if is_off { white_warning(two_places(white), two_places(sum)) } else { "" }
-  with_desk(() => {
+  with_screens([:left], () => {
     write_file("white.csv", rows.join(""))
-    expect run_command("build white.csv -o desk.mprf")
+    expect run_command("build white.csv -o left.mprf")
       == CommandResult { stderr: "{warning}monlink: note: ignored 5 patches of mixed color\n" }
   })
 }
 
 test "bad or missing measurements make no profile" with scenarios {
-  with_tool(() => {
+  with_screens(examples, () => {
     write_file("bad.csv", "red,green,blue,X,Y,Z\n0,0,0,1,NaN,1\n")
     expect run_command("build bad.csv -o new")
       == refused("bad.csv: Y: must be a number from -1,000,000 to 1,000,000, on line 2")
@@ -266,8 +238,8 @@ const dittos = """
   """
 
 test "ditto marks that would hide readings are refused, and nothing is saved" with scenarios {
-  out = each("new.mprf", "desk.mprf")
-  with_desk(() => {
+  out = each("new.mprf", "left.mprf")
+  with_screens([:left], () => {
     write_file("ditto.csv", dittos)
     before = read_file_bytes(out)
     reason = "a cell can't hold a line break, but the quote on line 3 isn't closed there"
@@ -277,7 +249,7 @@ test "ditto marks that would hide readings are refused, and nothing is saved" wi
 }
 
 test "quoted cells on one line are read" with scenarios {
-  with_desk(() => {
+  with_screens([:left], () => {
     rows = [
       "red,green,blue,X,Y,Z,note",
       `0,0,0,0.1,0.1,0.1,"warm, 27"" screen"`,
@@ -285,59 +257,62 @@ test "quoted cells on one line are read" with scenarios {
       `0,255,0,36.1,72.1,12.1,""""`,
       "0,0,255,18.1,7.1,95.1,",
     ]
-    write_file("left.csv", rows.map(row => "{row}\r\n").join(""))
-    expect run_command("build left.csv -o left.mprf") == CommandResult {}
-    expect read_file_bytes("left.mprf") == read_file_bytes("desk.mprf")
+    write_file("quoted.csv", rows.map(row => "{row}\r\n").join(""))
+    expect run_command("build quoted.csv -o quoted.mprf") == CommandResult {}
+    expect read_file_bytes("quoted.mprf") == read_file_bytes("left.mprf")
   })
 }
 
 test "inspect lists a profile, and refuses a damaged one" with scenarios {
-  with_tool(() => {
+  with_screens(examples, () => {
     add_foreign_tag()
-    listing = run_command("inspect laptop").stdout.lines()
+    listing = run_command("inspect laptop.mprf").stdout.lines()
     expect listing[1] == "name            0      6  Laptop (shares bytes with 0x00ff1b0a)"
     expect listing.last() == "It can be linked."
 
-    write_file("half", (read_file_bytes("laptop") else [])[..1000])
+    write_file("half", (read_file_bytes("laptop.mprf") else [])[..1000])
     expect run_command("inspect half") == refused("half: the profile is cut short")
   })
 }
 
 test "editing a curve leaves the others that shared its block" with scenarios {
-  with_tool(() => {
+  with_screens(examples, () => {
     for tag in ["rcrv", "gcrv", "bcrv"] {
-      expect run_command("set laptop {tag} 0 0.25 1") == CommandResult {}
+      expect run_command("set laptop.mprf {tag} 0 0.25 1") == CommandResult {}
     }
 
-    directory = saved_profile("laptop").tags
+    directory = saved_profile("laptop.mprf").tags
     expect directory[1].span == directory[2].span == directory[3].span
-    expect run_command("set laptop gcrv 0 0.75 1") == CommandResult {}
-    expect run_command("get laptop gcrv") == CommandResult { stdout: "0 0.75 1\n" }
-    expect run_command("remove laptop rcrv")
-      == CommandResult { stderr: "monlink: warning: laptop can't be linked: tag rcrv is missing\n" }
-    expect run_command("get laptop bcrv") == CommandResult { stdout: "0 0.25 1\n" }
+    expect run_command("set laptop.mprf gcrv 0 0.75 1") == CommandResult {}
+    expect run_command("get laptop.mprf gcrv") == CommandResult { stdout: "0 0.75 1\n" }
+    expect run_command("remove laptop.mprf rcrv") == CommandResult {
+      stderr: "monlink: warning: laptop.mprf can't be linked: tag rcrv is missing\n",
+    }
+
+    expect run_command("get laptop.mprf bcrv") == CommandResult { stdout: "0 0.25 1\n" }
   })
 }
 
 test "an unknown tag outlives the tags that it overlapped" with scenarios {
-  with_tool(() => {
+  with_screens(examples, () => {
     add_foreign_tag()
-    expect run_command("set laptop name Left screen") == CommandResult {}
-    expect run_command("remove laptop rcrv").exit_code == 0
-    expect run_command("get laptop name").stdout == "Left screen\n"
-    expect run_command("get laptop 0x00ff1b0a --hex").stdout == "746f700000\n"
+    expect run_command("set laptop.mprf name Left screen") == CommandResult {}
+    expect run_command("remove laptop.mprf rcrv").exit_code == 0
+    expect run_command("get laptop.mprf name").stdout == "Left screen\n"
+    expect run_command("get laptop.mprf 0x00ff1b0a --hex").stdout == "746f700000\n"
   })
 }
 
 test "a refused edit changes nothing" with scenarios {
-  with_tool(() => {
-    before = read_file_bytes("laptop")
-    expect run_command("set laptop mtrx 1 -2 3") == refused("tag mtrx needs 9 numbers")
-    expect run_command("set laptop rcvr 00 01") == refused("tag rcvr is unknown, so it needs --hex")
-    expect run_command("remove laptop gone") == refused("laptop: it has no tag gone")
-    expect run_command("get laptop gone") == refused("laptop: it has no tag gone")
-    expect run_command("set laptop toolong 1").exit_code == 2
-    expect read_file_bytes("laptop") == before
+  with_screens(examples, () => {
+    before = read_file_bytes("laptop.mprf")
+    expect run_command("set laptop.mprf mtrx 1 -2 3") == refused("tag mtrx needs 9 numbers")
+    expect run_command("set laptop.mprf rcvr 00 01")
+      == refused("tag rcvr is unknown, so it needs --hex")
+    expect run_command("remove laptop.mprf gone") == refused("laptop.mprf: it has no tag gone")
+    expect run_command("get laptop.mprf gone") == refused("laptop.mprf: it has no tag gone")
+    expect run_command("set laptop.mprf toolong 1").exit_code == 2
+    expect read_file_bytes("laptop.mprf") == before
     expect run_command("set typo name x").exit_code == 2
     expect run_command("remove typo name").exit_code == 2
     expect read_file_bytes("typo") is none
@@ -348,63 +323,48 @@ test "a refused edit changes nothing" with scenarios {
 fn typed(pieces: [[u8]]) -> Text { system.decode_file_name(concat(pieces)) }
 
 test "a name that isn't UTF-8 is refused" with scenarios {
-  command = each("set laptop name", "build office.csv -o laptop --name")
-  with_tool(() => {
-    before = read_file_bytes("laptop")
+  command = each("set laptop.mprf name", "build office.csv -o laptop.mprf --name")
+  with_screens(examples, () => {
+    before = read_file_bytes("laptop.mprf")
     expect run_command("{command} {typed(["B", [0xfc], "ro"])}")
       == refused("tag name needs UTF-8 text")
-    expect read_file_bytes("laptop") == before
+    expect read_file_bytes("laptop.mprf") == before
   })
 }
 
 test "a name is saved as it was typed" with scenarios {
-  command = each("set laptop name", "build office.csv -o laptop --name")
+  command = each("set laptop.mprf name", "build office.csv -o laptop.mprf --name")
 
   // The second is a character that also stands for a stray byte in an argument.
   name = each("Büro", "\u{10fefc}")
-  with_tool(() => {
+  with_screens(examples, () => {
     expect run_command("{command} {typed([name])}") == CommandResult {}
-    expect saved_profile("laptop").get(tags.name) == some(name.bytes)
+    expect saved_profile("laptop.mprf").get(tags.name) == some(name.bytes)
   })
 }
 
 test "a signature is the four bytes that were typed" with scenarios {
-  with_tool(() => {
-    expect run_command("set laptop {typed(["caf", [0xe9]])} --hex 01") == CommandResult {}
-    expect run_command("get laptop 0x636166e9 --hex") == CommandResult { stdout: "01\n" }
-    expect run_command("set laptop {typed([[0xe9]])} --hex 01").exit_code == 2
+  with_screens(examples, () => {
+    expect run_command("set laptop.mprf {typed(["caf", [0xe9]])} --hex 01") == CommandResult {}
+    expect run_command("get laptop.mprf 0x636166e9 --hex") == CommandResult { stdout: "01\n" }
+    expect run_command("set laptop.mprf {typed([[0xe9]])} --hex 01").exit_code == 2
   })
 }
-
-// The table that changes no color, on a grid of 2.
-const unchanging_table = """
-  # Made by monlink. Entries clipped: 0 of 8
-  LUT_3D_SIZE 2
-  0.000000 0.000000 0.000000
-  1.000000 0.000000 0.000000
-  0.000000 1.000000 0.000000
-  1.000000 1.000000 0.000000
-  0.000000 0.000000 1.000000
-  1.000000 0.000000 1.000000
-  0.000000 1.000000 1.000000
-  1.000000 1.000000 1.000000
-
-  """
 
 fn nothing_clipped() -> CommandResult {
   CommandResult { stdout: "Clipped to the second screen's range: 0 of 8 sampled colors.\n" }
 }
 
 test "a screen linked to itself gets a table that changes nothing" with scenarios {
-  with_tool(() => {
-    expect run_command("link office office -o same.cube --grid 2") == nothing_clipped()
+  with_screens(examples, () => {
+    expect run_command("link office.mprf office.mprf -o same.cube --grid 2") == nothing_clipped()
     expect read_file("same.cube") == unchanging_table
   })
 }
 
 test "the report lists and counts what the second screen can't show" with scenarios {
-  with_tool(() => {
-    lines = run_command("link office laptop -o out.cube").stdout.lines()
+  with_screens(examples, () => {
+    lines = run_command("link office.mprf laptop.mprf -o out.cube").stdout.lines()
     count = lines.count(line => line.starts_with("#"))
     summary = "Clipped to the second screen's range: {count.with_commas()} of 4,913 sampled colors."
     expect lines.last() == summary
@@ -412,16 +372,16 @@ test "the report lists and counts what the second screen can't show" with scenar
       == "# Made by monlink. Entries clipped: {count} of 4913"
     expect lines.any(line => line.starts_with("#ff0000"))
     expect not lines.any(line => line.starts_with("#808080"))
-    expect run_command("link office laptop -o out.cube --summary")
+    expect run_command("link office.mprf laptop.mprf -o out.cube --summary")
       == CommandResult { stdout: "{summary}\n" }
   })
 }
 
 test "the report lists and counts the colors that a curve jumps over" with scenarios {
-  with_tool(() => {
+  with_screens(examples, () => {
     matrix = diagonal(10_000_000, 10_000_000, 10_000_000)
-    write_file("smooth", profile_format.encode(profile_of(matrix) catch e { panic("{e}") }))
-    write_file("cliff", profile_format.encode(profile_of(matrix, cliff()) catch e { panic("{e}") }))
+    write_profile("smooth", matrix)
+    write_profile("cliff", matrix, cliff())
     summary = """
       Clipped to the second screen's range: 0 of 27 sampled colors.
       In range, but between the second screen's steps: 19 of 27 sampled colors.
@@ -441,45 +401,41 @@ test "a fault on either side blocks the link, and leaves the old table" with sce
     ("bcrv 0 0.5 0.49999999 1", "curve bcrv runs backward at sample 3 of 4"),
     ("mtrx 0.1 0.2 0.3 0.4 0.5 0.6 0.7 0.8 0.9", "matrix mtrx can't be inverted"),
   )
-  pair = each("laptop office", "office laptop")
-  with_tool(() => {
+  pair = each("laptop.mprf office.mprf", "office.mprf laptop.mprf")
+  with_screens(examples, () => {
     write_file("out.cube", "old")
-    expect run_command("set laptop {value}").exit_code == 0
-    expect run_command("link {pair} -o out.cube") == refused("laptop can't be linked: {fault}")
+    expect run_command("set laptop.mprf {value}").exit_code == 0
+    expect run_command("link {pair} -o out.cube") == refused("laptop.mprf can't be linked: {fault}")
     expect read_file("out.cube") == "old"
   })
 }
 
 test "a table never replaces a profile" with scenarios {
-  with_tool(() => {
-    for out in ["laptop", "office"] {
+  with_screens(examples, () => {
+    for out in ["laptop.mprf", "office.mprf"] {
       before = read_file_bytes(out)
-      expect run_command("link laptop laptop -o {out}")
+      expect run_command("link laptop.mprf laptop.mprf -o {out}")
         == refused("{out}: a table can't replace a profile")
       expect read_file_bytes(out) == before
     }
   })
 }
 
-fn not_replaced(name: Str) -> CommandResult {
-  refused("{name}: a table can only replace an empty file, or a table that monlink made")
-}
-
 test "a table doesn't replace measurements, or another tool's table" with scenarios {
-  out = each("dip.csv", "film.cube")
-  with_desk(() => {
+  out = each("left.csv", "film.cube")
+  with_screens([:left], () => {
     write_file("film.cube", "TITLE \"Film look\"\nLUT_3D_SIZE 2\n{"0.5 0.5 0.5\n".repeat(8)}")
     before = read_file_bytes(out)
-    expect run_command("link desk.mprf desk.mprf -o {out} --grid 2") == not_replaced(out)
+    expect run_command("link left.mprf left.mprf -o {out} --grid 2") == not_replaced(out)
     expect read_file_bytes(out) == before
   })
 }
 
 test "a table replaces one of monlink's own" with scenarios {
-  with_desk(() => {
+  with_screens([:left], () => {
     heading = "# Made by monlink. Entries clipped: 8 of 8\nLUT_3D_SIZE 2\n"
     write_file("old.cube", "{heading}{"1.000000 1.000000 1.000000\n".repeat(8)}")
-    expect run_command("link desk.mprf desk.mprf -o old.cube --grid 2") == nothing_clipped()
+    expect run_command("link left.mprf left.mprf -o old.cube --grid 2") == nothing_clipped()
     expect read_file("old.cube") == unchanging_table
   })
 }
@@ -492,10 +448,10 @@ test "a table replaces a file only if it's empty, or begins as monlink's do" (
   mark = "# Made by monlink."
   before = concat([mark.first_bytes(if is_whole_mark { mark.size } else { mark_size % 19 }), rest])
   out = each("file", "shortcut")
-  with_desk(() => {
+  with_screens([:left], () => {
     write_file("file", before)
-    file_details.make_symlink("file", "shortcut") catch e { panic("{e}") }
-    result = run_command("link desk.mprf desk.mprf -o {out} --grid 2")
+    make_link("file", "shortcut")
+    result = run_command("link left.mprf left.mprf -o {out} --grid 2")
     if before.is_empty() or before.starts_with(mark) {
       expect result == nothing_clipped()
       expect read_file("file") == unchanging_table
@@ -508,8 +464,8 @@ test "a table replaces a file only if it's empty, or begins as monlink's do" (
 }
 
 test "a file that arrives while link runs is kept, but for the last moment" with scenarios {
-  source = each("desk.mprf", "desk.csv")
-  with_desk(() => {
+  source = each("left.mprf", "left.csv")
+  with_screens([:left], () => {
     contents = read_file_bytes(source) else []
     var lost_before = List<Int>()
     for operation in 1..=30 {
@@ -517,7 +473,7 @@ test "a file that arrives while link runs is kept, but for the last moment" with
       (_, arrival) = sim.pause_at_file_operation(
         operation,
         1m,
-        () => run_command("link desk.mprf desk.mprf -o {out} --grid 2"),
+        () => run_command("link left.mprf left.mprf -o {out} --grid 2"),
         _ => write_file(out, contents),
       )
 
@@ -531,31 +487,31 @@ test "a file that arrives while link runs is kept, but for the last moment" with
 }
 
 test "a grid has from 2 to 256 steps" with scenarios {
-  steps = each(1, 257)
-  with_tool(() => expect run_command("link laptop office -o out --grid {steps}").exit_code == 2)
+  command = "link laptop.mprf office.mprf -o out --grid {each(1, 257)}"
+  with_screens(examples, () => expect run_command(command).exit_code == 2)
 }
 
 table Writer | arguments: Str {
-  build      | "build office.csv -o laptop"
-  set        | "set laptop acme --hex c0ffee"
-  remove     | "remove laptop name"
-  link       | "link office laptop -o out.cube --grid 2"
+  build      | "build office.csv -o laptop.mprf"
+  set        | "set laptop.mprf acme --hex c0ffee"
+  remove     | "remove laptop.mprf name"
+  link       | "link office.mprf laptop.mprf -o out.cube --grid 2"
 }
 
 test "whatever fails, a file is the old one or the new one" (writer: Writer) with scenarios {
-  with_tool(() => check_all_or_nothing(writer.arguments))
+  with_screens(examples, () => check_all_or_nothing(writer.arguments))
 }
 
 test "two commands at once act as if one ran after the other" (first: Writer, second: Writer)
     with scenarios {
-  with_tool(() => check_concurrent(first.arguments, second.arguments))
+  with_screens(examples, () => check_concurrent(first.arguments, second.arguments))
 }
 
 test "a link and a build that make the same file don't both succeed" with scenarios {
-  (link, build) = ("link office laptop -o new --grid 2", "build office.csv -o new")
+  (link, build) = ("link office.mprf laptop.mprf -o new --grid 2", "build office.csv -o new")
   (first, second) = each((link, build), (build, link))
   starts_empty = each(false, true)
-  with_tool(() => {
+  with_screens(examples, () => {
     if starts_empty { write_file("new", "") }
 
     // A link that meets a build in the middle of its save gives way, and writes nothing.
@@ -563,37 +519,14 @@ test "a link and a build that make the same file don't both succeed" with scenar
   })
 }
 
-// Runs a test on a machine that has three screens' profiles. The middle one has a weak blue, and
-// the right one a dull red.
-fn with_three(scene: fn()) {
-  scenarios.run(main, autostart: false, () => {
-    for (name, red, green, blue) in [
-      ("left", "41.1,21.1,2.1", "36.1,72.1,12.1", "18.1,7.1,95.1"),
-      ("middle", "65.7,33.7,3.3", "57.7,115.3,19.3", "14.5,5.7,76.1"),
-      ("right", "51.46,29.62,3.22", "43.3,86.5,14.5", "21.7,8.5,114.1"),
-    ] {
-      rows = "0,0,0,0.1,0.1,0.1\n255,0,0,{red}\n0,255,0,{green}\n0,0,255,{blue}\n"
-      write_file("{name}.csv", "red,green,blue,X,Y,Z\n{rows}")
-      expect run_command("build {name}.csv -o {name}.mprf") == CommandResult {}
-    }
-
-    io.make_folders("other") catch e { panic("{e}") }
-    scene()
-  })
-}
-
 const align_three = "align left.mprf middle.mprf right.mprf"
-
-fn names_in(folder: Path) -> List<Text> {
-  io.list_names(folder) catch e { panic("{e}") }
-}
 
 fn three_tables() -> List<Text> {
   ["left", "middle", "right"].map(name => read_file("{name}.cube") else "")
 }
 
 test "align makes three screens agree, and clips nothing" with scenarios {
-  with_three(() => {
+  with_screens(three_screens, () => {
     expect run_command("{align_three} -o . --grid 2") == CommandResult {
       stdout: """
         Shared white: 80 cd/m²
@@ -619,7 +552,7 @@ test "align makes three screens agree, and clips nothing" with scenarios {
 }
 
 test "a vivid alignment lists and counts what it clips" with scenarios {
-  with_three(() => {
+  with_screens(three_screens, () => {
     expect run_command("{align_three} -o . --grid 2 --vivid") == CommandResult {
       stdout: """
         Shared white: 80 cd/m²
@@ -647,7 +580,7 @@ test "a vivid alignment lists and counts what it clips" with scenarios {
 }
 
 test "the first profile gives the colors, and --white the brightness" with scenarios {
-  with_three(() => {
+  with_screens(three_screens, () => {
     expect run_command("align right.mprf left.mprf -o . --white 60 --summary") == CommandResult {
       stdout: """
         Shared white: 60 cd/m²
@@ -665,7 +598,7 @@ test "the first profile gives the colors, and --white the brightness" with scena
 }
 
 test "--pale gives the shares of white" with scenarios {
-  with_three(() => {
+  with_screens(three_screens, () => {
     expect run_command("{align_three} -o . --pale 6,1,2.5 --grid 2") == CommandResult {
       stdout: """
         Shared white: 80 cd/m²
@@ -691,7 +624,7 @@ test "--pale gives the shares of white" with scenarios {
 }
 
 test "pinned shares keep the tables the same when a screen leaves" with scenarios {
-  with_three(() => {
+  with_screens(three_screens, () => {
     expect run_command("{align_three} -o . --grid 2").exit_code == 0
     command = "align left.mprf middle.mprf -o other --pale 5.27,0,0 --grid 2"
     expect run_command(command) == CommandResult {
@@ -713,7 +646,7 @@ test "pinned shares keep the tables the same when a screen leaves" with scenario
 }
 
 test "--pale works with all the other options" with scenarios {
-  with_three(() => {
+  with_screens(three_screens, () => {
     options = "--pale 100,0.05,10.00 --vivid --white 60 --grid 5 --summary"
     expect run_command("{align_three} -o . {options}") == CommandResult {
       stdout: """
@@ -735,7 +668,7 @@ test "--pale works with all the other options" with scenarios {
 }
 
 test "a wrong --pale exits with 2, and changes no file" with scenarios {
-  with_three(() => {
+  with_screens(three_screens, () => {
     for wrong in ["6,1", "6,1,2.555", "-6,1,2", "100.01,0,0"] {
       result = run_command("{align_three} -o other --pale {wrong}")
       expect result.exit_code == 2 and result.stdout.is_empty()
@@ -748,7 +681,7 @@ test "a wrong --pale exits with 2, and changes no file" with scenarios {
 }
 
 test "too little white is refused without --vivid, and clips with it" with scenarios {
-  with_three(() => {
+  with_screens(three_screens, () => {
     command = "{align_three} -o other --pale 5.26,1,1 --grid 2"
     advice = "use at least --pale 5.27,0.00,0.00, or --vivid"
     expect_no_align(command, 1, ["right.mprf: this screen needs more white; {advice}"])
@@ -760,7 +693,7 @@ test "too little white is refused without --vivid, and clips with it" with scena
 }
 
 test "a white that's out of reach names each such screen, and changes no table" with scenarios {
-  with_three(() => {
+  with_screens(three_screens, () => {
     expect run_command("{align_three} -o . --grid 2").exit_code == 0
     before = three_tables()
     expect run_command("{align_three} -o . --white 81")
@@ -775,7 +708,7 @@ test "a white that's out of reach names each such screen, and changes no table" 
 }
 
 test "if one table's place is taken, none is saved" with scenarios {
-  with_three(() => {
+  with_screens(three_screens, () => {
     write_file("other/right.cube", "TITLE \"Film look\"\n")
     expect run_command("{align_three} -o other") == not_replaced("other/right.cube")
     expect names_in("other") == ["right.cube"]
@@ -792,7 +725,7 @@ fn expect_no_align(command: Str, exit_code: Int, messages: [Text]) {
 }
 
 test "align names each screen whose colors fall short" with scenarios {
-  with_three(() => {
+  with_screens(three_screens, () => {
     for name in ["middle", "right"] {
       expect run_command("set {name}.mprf mtrx 35 35 30 36 72 12 18 7 95") == CommandResult {}
     }
@@ -803,7 +736,7 @@ test "align names each screen whose colors fall short" with scenarios {
 }
 
 test "align refuses a reach below 1, and a white with no luminance" with scenarios {
-  with_three(() => {
+  with_screens(three_screens, () => {
     expect run_command("set right.mprf gcrv 0 0.001") == CommandResult {}
     too_dim = "right.mprf: this screen can reach 0 cd/m², but needs to reach 1"
     expect_no_align("{align_three} -o other", 1, [too_dim])
@@ -814,7 +747,7 @@ test "align refuses a reach below 1, and a white with no luminance" with scenari
 }
 
 test "align gives every fault of each profile, even after a damaged one" with scenarios {
-  with_three(() => {
+  with_screens(three_screens, () => {
     expect run_command("remove left.mprf mtrx").exit_code == 0
     expect run_command("set left.mprf rcrv 1 0").exit_code == 0
     expect run_command("remove right.mprf bcrv").exit_code == 0
@@ -834,7 +767,7 @@ test "a missing folder or profile, or a name that's used twice, exits with 2" wi
     ("gone.mprf -o other", "gone.mprf: no such file or folder"),
     ("left -o other", "two tables would be one file: other/left.cube and other/left.cube"),
   )
-  with_three(() => {
+  with_screens(three_screens, () => {
     write_file("left", read_file_bytes("right.mprf") else [])
 
     // This comes before the refusal of left.csv.
@@ -843,7 +776,7 @@ test "a missing folder or profile, or a name that's used twice, exits with 2" wi
 }
 
 test "align takes two to eight profiles, and a white from 1" with scenarios {
-  with_three(() => {
+  with_screens(three_screens, () => {
     names = List.filled_by(9, at => "p{at}")
     for name in names { write_file(name, read_file_bytes("left.mprf") else []) }
     for wrong in ["p0", names.join(" "), "p0 p1 --white 0", "p0 p1 --white 1.5", "p0 p1 --grid 1"] {
@@ -867,7 +800,7 @@ test "a table has its profile's file name, with .cube for a final .mprf" with sc
     ("a.MPRF", "a.MPRF.cube"),
     (".mprf", ".cube"),
   )
-  with_three(() => {
+  with_screens(three_screens, () => {
     write_file(profile, read_file_bytes("left.mprf") else [])
     result = run_command("align left.mprf {profile} -o . --grid 2")
     expect result.stdout.contains("\n\n{table}: this screen can reach 100 cd/m²\n")
@@ -876,9 +809,9 @@ test "a table has its profile's file name, with .cube for a final .mprf" with sc
 }
 
 test "align counts what's between a screen's steps, and says if it has no reach" with scenarios {
-  with_three(() => {
+  with_screens(three_screens, () => {
     matrix = diagonal(10_000_000, 10_000_000, 10_000_000)
-    write_file("cliff", profile_format.encode(profile_of(matrix, cliff()) catch e { panic("{e}") }))
+    write_profile("cliff", matrix, cliff())
     expect run_command("set right.mprf mtrx -1 0 0 0 -1 0 0 0 -1") == CommandResult {}
     result = run_command("align cliff right.mprf -o . --grid 2 --white 30 --vivid --summary")
     expect result.stdout.lines()[3..] == [
@@ -893,7 +826,7 @@ test "align counts what's between a screen's steps, and says if it has no reach"
 }
 
 test "whatever fails, each of align's tables is the old one or the new one" with scenarios {
-  with_three(() => {
+  with_screens(three_screens, () => {
     command = "{align_three} -o . --grid 2"
     expect run_command(command).exit_code == 0
     new = three_tables()
@@ -910,16 +843,12 @@ test "align takes turns with a link to the same table" with scenarios {
   (align, link) =
     ("{align_three} -o . --grid 2", "link left.mprf right.mprf -o right.cube --grid 2")
   (first, second) = each((align, link), (link, align))
-  with_three(() => check_concurrent(first, second))
-}
-
-fn make_link(target: Path, at: Path) {
-  file_details.make_symlink(target, at) catch e { panic("{e}") }
+  with_screens(three_screens, () => check_concurrent(first, second))
 }
 
 test "two tables that links would make one file exit with 2" with scenarios {
   (is_there, is_hard) = each((false, false), (true, false), (true, true))
-  with_three(() => {
+  with_screens(three_screens, () => {
     if is_there { write_file("other/left.cube", unchanging_table) }
     if is_hard {
       file_details.make_hard_link("other/left.cube", "other/right.cube") catch e { panic("{e}") }
@@ -936,8 +865,8 @@ test "two tables that links would make one file exit with 2" with scenarios {
 
 test "align follows a symbolic link inside its folder, as link does" with scenarios {
   before = each("missing", "", unchanging_table, "TITLE")
-  with_three(() => {
-    io.make_folders("other/deep") catch e { panic("{e}") }
+  with_screens(three_screens, () => {
+    make_folder("other/deep")
     if before != "missing" { write_file("other/real", before) }
     make_link("../real", "other/deep/between")
     make_link("deep/between", "other/right.cube")
@@ -954,9 +883,9 @@ test "align follows a symbolic link inside its folder, as link does" with scenar
 
 test "align names every place that's taken, by a profile, a folder or a bad link" with scenarios {
   target = each(0..3)
-  with_three(() => {
+  with_screens(three_screens, () => {
     write_file("other/left.cube", read_file_bytes("left.mprf") else [])
-    io.make_folders("other/middle.cube") catch e { panic("{e}") }
+    make_folder("other/middle.cube")
     targets: List<Path> = ["../right.csv", "right.cube", "gone/new"]
     make_link(targets[target], "other/right.cube")
     expect_no_align("{align_three} -o other", 1, [
@@ -968,24 +897,18 @@ test "align names every place that's taken, by a profile, a folder or a bad link
 }
 
 test "a table that's read-only is found before any is saved" with scenarios {
-  with_three(() => {
+  with_screens(three_screens, () => {
     write_file("other/right.cube", unchanging_table)
-    file_details.chmod("other/right.cube", 0o444) catch e { panic("{e}") }
+    set_mode("other/right.cube", 0o444)
     message = "other/right.cube: it can't be written: access is denied"
     expect_no_align("{align_three} -o other", 1, [message])
   })
 }
 
-fn set_mode(path: Path, mode: Int) {
-  require 0 <= mode <= 0o7777
-
-  file_details.chmod(path, mode) catch e { panic("{e}") }
-}
-
 test "a table in a read-only subfolder is refused before any is saved" with scenarios {
   is_there = each(true, false)
-  with_three(() => {
-    io.make_folders("other/deep") catch e { panic("{e}") }
+  with_screens(three_screens, () => {
+    make_folder("other/deep")
     if is_there { write_file("other/deep/real", unchanging_table) }
     make_link("deep/real", "other/middle.cube")
     set_mode("other/deep", 0o555)
@@ -995,8 +918,8 @@ test "a table in a read-only subfolder is refused before any is saved" with scen
 }
 
 test "a folder that can't be written exits with 2, and changes no file" with scenarios {
-  with_three(() => {
-    io.make_folders("other/deep") catch e { panic("{e}") }
+  with_screens(three_screens, () => {
+    make_folder("other/deep")
     make_link("deep/real", "other/left.cube")
     set_mode("other", 0o555)
     expect_no_align("{align_three} -o other --grid 2", 2, ["other: access is denied"])
@@ -1007,11 +930,11 @@ test "a folder that can't be written exits with 2, and changes no file" with sce
 const already_saved = "monlink: already saved, so the tables may not agree: "
 
 test "a refusal after a save ends with the tables that were saved" with scenarios {
-  with_three(() => {
+  with_screens(three_screens, () => {
     var endings = Set<Text>()
     for operation in 1..=400 {
       out = "out{operation}"
-      io.make_folders("./{out}") catch e { panic("{e}") }
+      make_folder("./{out}")
       (result, arrival) = sim.pause_at_file_operation(
         operation,
         1m,
@@ -1042,7 +965,7 @@ const table_names: List<Text> = ["left.cube", "middle.cube", "right.cube"]
 
 test "however the disk fails, align names just the tables that it saved" with scenarios {
   has_old_tables = each(false, true)
-  with_three(() => {
+  with_screens(three_screens, () => {
     command = "{align_three} -o . --grid 2"
     if has_old_tables { expect run_command("{command} --white 50").exit_code == 0 }
     before = table_names.map(name => read_file(name))
@@ -1066,10 +989,10 @@ test "however the disk fails, align names just the tables that it saved" with sc
 
 test "whenever a place is taken, align names just the tables that it saved" with scenarios {
   taken = each(table_names)
-  with_three(() => {
+  with_screens(three_screens, () => {
     for operation in 1..=400 {
       out = "out{operation}"
-      io.make_folders("./{out}") catch e { panic("{e}") }
+      make_folder("./{out}")
       (result, arrival) = sim.pause_at_file_operation(
         operation,
         1m,
@@ -1088,7 +1011,7 @@ test "whenever a place is taken, align names just the tables that it saved" with
 }
 
 test "a lifted curve doesn't let too little white through" with scenarios {
-  with_three(() => {
+  with_screens(three_screens, () => {
     expect run_command("set middle.mprf rcrv 0.001 1") == CommandResult {}
     command = "{align_three} -o other --grid 2 --summary --pale"
     advice = "use at least --pale 5.27,0.00,0.00, or --vivid"
@@ -1115,7 +1038,7 @@ test "a lifted curve doesn't let too little white through" with scenarios {
 }
 
 test "link prints a line for each clipped color, and then their count" with scenarios {
-  with_three(() => {
+  with_screens(three_screens, () => {
     expect run_command("link left.mprf right.mprf -o right.cube --grid 2") == CommandResult {
       stdout: """
         color    sent as  out of range, as a share of the channel's full light
@@ -1130,7 +1053,7 @@ test "link prints a line for each clipped color, and then their count" with scen
 }
 
 test "inspect and get show what's left after curves that shared bytes are edited" with scenarios {
-  with_three(() => {
+  with_screens(three_screens, () => {
     expect run_command("build left.csv -o named --name Left") == CommandResult {}
     expect run_command("set named acme --hex c0ffee") == CommandResult {}
     expect run_command("set named gcrv 0 0.25 1") == CommandResult {}
