@@ -551,28 +551,39 @@ test "align makes three screens agree, and clips nothing" with scenarios {
   })
 }
 
+// One screen's part of align's report.
+data Section { screen: Text, reach: Int, clipped: Int = 0, listing: Text = "" }
+
+// The sections when the left screen is first, and nothing is clipped.
+const left = Section { screen: "left", reach: 100 }
+const middle = Section { screen: "middle", reach: 80 }
+const right = Section { screen: "right", reach: 120 }
+
+const nothing_added = "red 0.00%, green 0.00%, blue 0.00%"
+
+// All that a successful align prints, in the form that the test above spells out.
+fn report_of(white: Int, added: Str, sections: [Section], sampled: Str = "8") -> CommandResult {
+  var stdout = "Shared white: {white} cd/m²\nWhite added: {added}\n"
+  for section in sections {
+    stdout.add("\n{section.screen}.cube: this screen can reach {section.reach} cd/m²\n")
+    stdout.add(section.listing)
+    stdout.add("Clipped to this screen's range: {section.clipped} of {sampled} sampled colors.\n")
+  }
+
+  CommandResult { stdout }
+}
+
 test "a vivid alignment lists and counts what it clips" with scenarios {
+  listing = """
+    color    sent as  out of range, as a share of the channel's full light
+    #ff0000  #d40000  green 3.33% under
+    #ff00ff  #d400d4  green 3.33% under
+
+
+    """
   with_screens(three_screens, () => {
-    expect run_command("{align_three} -o . --grid 2 --vivid") == CommandResult {
-      stdout: """
-        Shared white: 80 cd/m²
-        White added: red 0.00%, green 0.00%, blue 0.00%
-
-        left.cube: this screen can reach 100 cd/m²
-        Clipped to this screen's range: 0 of 8 sampled colors.
-
-        middle.cube: this screen can reach 80 cd/m²
-        Clipped to this screen's range: 0 of 8 sampled colors.
-
-        right.cube: this screen can reach 120 cd/m²
-        color    sent as  out of range, as a share of the channel's full light
-        #ff0000  #d40000  green 3.33% under
-        #ff00ff  #d400d4  green 3.33% under
-
-        Clipped to this screen's range: 2 of 8 sampled colors.
-
-        """,
-    }
+    expect run_command("{align_three} -o . --grid 2 --vivid")
+      == report_of(80, nothing_added, [left, middle, Section { ..right, clipped: 2, listing }])
 
     expect three_tables()[2].starts_with("# Made by monlink. Entries clipped: 2 of 8\n")
     expect not run_command("{align_three} -o . --grid 2 --vivid --summary").stdout.contains("#")
@@ -581,40 +592,16 @@ test "a vivid alignment lists and counts what it clips" with scenarios {
 
 test "the first profile gives the colors, and --white the brightness" with scenarios {
   with_screens(three_screens, () => {
-    expect run_command("align right.mprf left.mprf -o . --white 60 --summary") == CommandResult {
-      stdout: """
-        Shared white: 60 cd/m²
-        White added: red 0.00%, green 0.00%, blue 0.00%
-
-        right.cube: this screen can reach 124 cd/m²
-        Clipped to this screen's range: 0 of 4,913 sampled colors.
-
-        left.cube: this screen can reach 98 cd/m²
-        Clipped to this screen's range: 0 of 4,913 sampled colors.
-
-        """,
-    }
+    sections = [Section { ..right, reach: 124 }, Section { ..left, reach: 98 }]
+    expect run_command("align right.mprf left.mprf -o . --white 60 --summary")
+      == report_of(60, nothing_added, sections, sampled: "4,913")
   })
 }
 
 test "--pale gives the shares of white" with scenarios {
   with_screens(three_screens, () => {
-    expect run_command("{align_three} -o . --pale 6,1,2.5 --grid 2") == CommandResult {
-      stdout: """
-        Shared white: 80 cd/m²
-        White added: red 6.00%, green 1.00%, blue 2.50%
-
-        left.cube: this screen can reach 100 cd/m²
-        Clipped to this screen's range: 0 of 8 sampled colors.
-
-        middle.cube: this screen can reach 80 cd/m²
-        Clipped to this screen's range: 0 of 8 sampled colors.
-
-        right.cube: this screen can reach 120 cd/m²
-        Clipped to this screen's range: 0 of 8 sampled colors.
-
-        """,
-    }
+    expect run_command("{align_three} -o . --pale 6,1,2.5 --grid 2")
+      == report_of(80, "red 6.00%, green 1.00%, blue 2.50%", [left, middle, right])
 
     tables = three_tables()
     expect [3, 4, 6].map(line => copy tables[0].lines()[line])
@@ -627,19 +614,8 @@ test "pinned shares keep the tables the same when a screen leaves" with scenario
   with_screens(three_screens, () => {
     expect run_command("{align_three} -o . --grid 2").exit_code == 0
     command = "align left.mprf middle.mprf -o other --pale 5.27,0,0 --grid 2"
-    expect run_command(command) == CommandResult {
-      stdout: """
-        Shared white: 80 cd/m²
-        White added: red 5.27%, green 0.00%, blue 0.00%
-
-        left.cube: this screen can reach 100 cd/m²
-        Clipped to this screen's range: 0 of 8 sampled colors.
-
-        middle.cube: this screen can reach 80 cd/m²
-        Clipped to this screen's range: 0 of 8 sampled colors.
-
-        """,
-    }
+    expect run_command(command)
+      == report_of(80, "red 5.27%, green 0.00%, blue 0.00%", [left, middle])
 
     for name in ["left.cube", "middle.cube"] { expect read_file("other/{name}") == read_file(name) }
   })
@@ -648,22 +624,9 @@ test "pinned shares keep the tables the same when a screen leaves" with scenario
 test "--pale works with all the other options" with scenarios {
   with_screens(three_screens, () => {
     options = "--pale 100,0.05,10.00 --vivid --white 60 --grid 5 --summary"
-    expect run_command("{align_three} -o . {options}") == CommandResult {
-      stdout: """
-        Shared white: 60 cd/m²
-        White added: red 100.00%, green 0.05%, blue 10.00%
-
-        left.cube: this screen can reach 100 cd/m²
-        Clipped to this screen's range: 0 of 125 sampled colors.
-
-        middle.cube: this screen can reach 80 cd/m²
-        Clipped to this screen's range: 0 of 125 sampled colors.
-
-        right.cube: this screen can reach 120 cd/m²
-        Clipped to this screen's range: 0 of 125 sampled colors.
-
-        """,
-    }
+    added = "red 100.00%, green 0.05%, blue 10.00%"
+    expect run_command("{align_three} -o . {options}")
+      == report_of(60, added, [left, middle, right], sampled: "125")
   })
 }
 
@@ -929,25 +892,34 @@ test "a folder that can't be written exits with 2, and changes no file" with sce
 
 const already_saved = "monlink: already saved, so the tables may not agree: "
 
+// Runs align once for each of its file operations, in a new folder. At that operation, another
+// tool's file takes a table's place. `check` gets the folder and the result.
+fn take_place_at_each_moment(taken: Str, check: fn(Str, CommandResult)) {
+  for operation in 1..=400 {
+    out = "out{operation}"
+    make_folder("./{out}")
+    (result, arrival) = sim.pause_at_file_operation(
+      operation,
+      1m,
+      () => run_command("{align_three} -o {out} --grid 2"),
+      _ => write_file("{out}/{taken}", "TITLE"),
+    )
+
+    if arrival is none { return }
+    check(out, result)
+  }
+
+  panic("some operations were left out")
+}
+
 test "a refusal after a save ends with the tables that were saved" with scenarios {
   with_screens(three_screens, () => {
     var endings = Set<Text>()
-    for operation in 1..=400 {
-      out = "out{operation}"
-      make_folder("./{out}")
-      (result, arrival) = sim.pause_at_file_operation(
-        operation,
-        1m,
-        () => run_command("{align_three} -o {out} --grid 2"),
-        _ => write_file("{out}/right.cube", "TITLE"),
-      )
-
-      if arrival is none { break }
-      if read_file("{out}/middle.cube") is not none and result.exit_code != 0 {
-        expect result.exit_code == 1
-        endings.add(result.stderr.replace("{out}/", ""))
-      }
-    }
+    take_place_at_each_moment("right.cube", (out, result) => {
+      if read_file("{out}/middle.cube") is none or result.exit_code == 0 { return }
+      expect result.exit_code == 1
+      endings.add(result.stderr.replace("{out}/", ""))
+    })
 
     expect endings.keys()
       == ["{not_replaced("right.cube").stderr}{already_saved}left.cube, middle.cube\n"]
@@ -990,23 +962,11 @@ test "however the disk fails, align names just the tables that it saved" with sc
 test "whenever a place is taken, align names just the tables that it saved" with scenarios {
   taken = each(table_names)
   with_screens(three_screens, () => {
-    for operation in 1..=400 {
-      out = "out{operation}"
-      make_folder("./{out}")
-      (result, arrival) = sim.pause_at_file_operation(
-        operation,
-        1m,
-        () => run_command("{align_three} -o {out} --grid 2"),
-        _ => write_file("{out}/{taken}", "TITLE"),
-      )
-
-      if arrival is none { return }
-      if result.exit_code == 0 { continue }
+    take_place_at_each_moment(taken, (out, result) => {
+      if result.exit_code == 0 { return }
       expect result.exit_code == 1 and read_file("{out}/{taken}") == "TITLE"
       expect_named(result, names_in("./{out}").filter(name => name != taken))
-    }
-
-    panic("some operations were left out")
+    })
   })
 }
 
@@ -1018,22 +978,9 @@ test "a lifted curve doesn't let too little white through" with scenarios {
     expect_no_align("{command} 5.26,0,0", 1, ["right.mprf: this screen needs more white; {advice}"])
 
     (red, clipped, options) = each(("5.27", 0, ""), ("5.26", 2, "--vivid"))
-    expect run_command("{command} {red},0,0 {options}") == CommandResult {
-      stdout: """
-        Shared white: 80 cd/m²
-        White added: red {red}%, green 0.00%, blue 0.00%
-
-        left.cube: this screen can reach 100 cd/m²
-        Clipped to this screen's range: 0 of 8 sampled colors.
-
-        middle.cube: this screen can reach 80 cd/m²
-        Clipped to this screen's range: 4 of 8 sampled colors.
-
-        right.cube: this screen can reach 120 cd/m²
-        Clipped to this screen's range: {clipped} of 8 sampled colors.
-
-        """,
-    }
+    sections = [left, Section { ..middle, clipped: 4 }, Section { ..right, clipped }]
+    expect run_command("{command} {red},0,0 {options}")
+      == report_of(80, "red {red}%, green 0.00%, blue 0.00%", sections)
   })
 }
 
