@@ -1,7 +1,7 @@
 // The simulated machine that the commands' tests run the real main on, and what they share.
 import file_details
 import io
-import server/scenarios { CommandResult, run_command, write_file }
+import server/scenarios { CommandResult, read_file, run_command, write_file }
 import ./fixtures { profile_of }
 import ./main
 import ./matrix { Matrix }
@@ -90,4 +90,18 @@ pub fn set_mode(path: Path, mode: Int) {
 
 pub fn names_in(folder: Path) -> List<Text> {
   io.list_names(folder) catch e { panic("{e}") }
+}
+
+pub const align_three = "align left.mprf middle.mprf right.mprf"
+
+pub fn three_tables() -> List<Text> {
+  ["left", "middle", "right"].map(name => read_file("{name}.cube") else "")
+}
+
+// Runs an align that has to save nothing in the folder `other`, and to print no report.
+pub fn expect_no_align(command: Str, exit_code: Int, messages: [Text]) {
+  before = names_in("other")
+  stderr = messages.map(message => "monlink: {message}\n").join("")
+  expect run_command(command) == CommandResult { exit_code, stderr }
+  expect names_in("other") == before
 }
