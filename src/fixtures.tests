@@ -1,5 +1,7 @@
-// Profiles that several modules' tests share.
+// Profiles, screens and tables that several modules' tests share.
 import ./fixed
+import ./grid { Grid }
+import ./link { Link, Table }
 import ./matrix { Matrix }
 import ./profile { Profile }
 import ./screen { Screen }
@@ -27,4 +29,8 @@ pub fn profile_of(matrix: Matrix, samples: [i32] = straight) -> Profile {
 
 pub fn screen_of(matrix: Matrix, samples: [i32] = straight) -> Screen {
   Screen.from_profile(profile_of(matrix, samples))
+}
+
+pub fn table_of(take source: Screen, take target: Screen, steps: Int) -> Table {
+  Table(Link { source: :real(source), target }, Grid { steps })
 }

@@ -1,12 +1,8 @@
 import big { Integer }
-import ./fixtures { cliff, diagonal, screen_of }
+import ./fixtures { cliff, diagonal, screen_of, table_of }
 import ./matrix { Matrix }
 import ./report
 import ./shared_screen { SharedScreen }
-
-fn table_of(take source: Screen, take target: Screen, steps: Int) -> Table {
-  Table(Link { source: :real(source), target }, Grid { steps })
-}
 
 test "a brighter target is turned down, and nothing is clipped" {
   table = table_of(screen_of(diagonal(1, 1, 1)), screen_of(diagonal(3, 5, 1)), 2)
@@ -111,7 +107,8 @@ fn shared_table(first: Screen, white: Int, take target: Screen, steps: Int) -> T
   Table(Link { source: :shared(shared), target }, Grid { steps })
 }
 
-fn listed(table: Table) -> List<Text> {
+// Returns the report's line for each entry on either list.
+fn entry_lines(table: Table) -> List<Text> {
   table.clipped.map(index => report.clipped_line(table, index))
     + table.missed.map(index => report.missed_line(table, index))
 }
@@ -141,12 +138,12 @@ test "a shared screen isn't rounded to a matrix's units" {
   first = screen_of(diagonal(2_000_000_002, 300_000, 3))
   table = shared_table(first, 1, screen_of(diagonal(666_666_667, 100_000, 1)), 2)
   expect table.clipped == [1, 3, 5, 7]
-  expect listed(table).first() == "#ff0000  #ff0000  red <0.01% over"
+  expect entry_lines(table).first() == "#ff0000  #ff0000  red <0.01% over"
 }
 
 test "a shared color that the target's curve jumps over is listed" {
   target = screen_of(diagonal(10_000_000, 10_000_000, 10_000_000), cliff())
   table = shared_table(screen_of(diagonal(3, 3, 3)), 25, target, 2)
   expect table.clipped.is_empty() and table.missed.size == 7
-  expect listed(table)[2] == "#ffff00  #7f7f00  X 25.00 low, Y 25.00 low"
+  expect entry_lines(table)[2] == "#ffff00  #7f7f00  X 25.00 low, Y 25.00 low"
 }

@@ -1,18 +1,10 @@
 import ./fixed
-import ./fixtures { cliff, diagonal, profile_of }
-import ./grid { Grid }
-import ./link { Link }
+import ./fixtures { cliff, diagonal, profile_of, screen_of, table_of }
 import ./matrix { Matrix }
 import ./screen { Screen }
 
-fn table_between(from: Matrix, to: Matrix, steps: Int) -> Table {
-  source = Screen.from_profile(profile_of(from))
-  target = Screen.from_profile(profile_of(to))
-  Table(Link { source: :real(source), target }, Grid { steps })
-}
-
-// Returns the lines that name a color.
-fn listed(table: Table) -> List<Text> {
+// Returns what `list_clipped` prints, without its heading and its blank line.
+fn printed_clips(table: Table) -> List<Text> {
   var lines = List<Text>()
   list_clipped(table, line => if line.starts_with("#") { lines.push(line) })
   lines
@@ -20,8 +12,8 @@ fn listed(table: Table) -> List<Text> {
 
 test "each line says which channels are out of range, and how far" {
   washed_out = Matrix { red: [4, 1, 0], green: [0, 4, 0], blue: [0, 0, 4] }
-  table = table_between(diagonal(4, 4, 6), washed_out, 2)
-  expect listed(table) == [
+  table = table_of(screen_of(diagonal(4, 4, 6)), screen_of(washed_out), 2)
+  expect printed_clips(table) == [
     "#ff0000  #ff0000  green 25.00% under",
     "#0000ff  #0000ff  blue 50.00% over",
     "#ff00ff  #ff00ff  green 25.00% under, blue 50.00% over",
@@ -33,23 +25,23 @@ test "each line says which channels are out of range, and how far" {
 
 test "the slightest clipping isn't shown as none" {
   n = i32.max_value()
-  expect listed(table_between(diagonal(n, n, n), diagonal(n - 1, n, n), 2)).first()
-    == "#ff0000  #ff0000  red <0.01% over"
+  table = table_of(screen_of(diagonal(n, n, n)), screen_of(diagonal(n - 1, n, n)), 2)
+  expect printed_clips(table).first() == "#ff0000  #ff0000  red <0.01% over"
 }
 
 test "every clipped entry has a line of its own, with a reason" (from: Matrix, to: Matrix) {
   if not from.is_invertible() or not to.is_invertible() { return }
-  table = table_between(from, to, 3)
-  lines = listed(table)
+  table = table_of(screen_of(from), screen_of(to), 3)
+  lines = printed_clips(table)
   expect lines.size == Set.of(lines.map(line => copy line[..7])).size == table.clipped.size
   expect lines.all(line => line.ends_with("over") or line.ends_with("under"))
   expect summary(table).contains(": {lines.size} of 27 ")
 }
 
 test "a color between steps says which of X, Y and Z are off, and how far" {
-  source = Screen.from_profile(profile_of(diagonal(2_500_000, 8_000_000, 10_000_000)))
-  target = Screen.from_profile(profile_of(diagonal(10_000_000, 10_000_000, 5_000_000), cliff()))
-  table = Table(Link { source: :real(source), target }, Grid { steps: 2 })
+  source = screen_of(diagonal(2_500_000, 8_000_000, 10_000_000))
+  target = screen_of(diagonal(10_000_000, 10_000_000, 5_000_000), cliff())
+  table = table_of(source, target, 2)
   var lines = List<Text>()
   list_missed(table, line => lines.push(line))
   expect lines == [
@@ -63,9 +55,9 @@ test "a color between steps says which of X, Y and Z are off, and how far" {
 }
 
 test "a color that's only off in Z says so" {
-  source = Screen.from_profile(profile_of(diagonal(10_000_000, 10_000_000, 9_900_000)))
-  target = Screen.from_profile(profile_of(diagonal(10_000_000, 10_000_000, 10_000_000), cliff()))
-  table = Table(Link { source: :real(source), target }, Grid { steps: 2 })
+  source = screen_of(diagonal(10_000_000, 10_000_000, 9_900_000))
+  target = screen_of(diagonal(10_000_000, 10_000_000, 10_000_000), cliff())
+  table = table_of(source, target, 2)
   expect table.missed == [4, 5, 6, 7]
   expect missed_line(table, 4) == "#0000ff  #0000ff  Z 1.00 high"
 }
@@ -75,9 +67,7 @@ test "a channel is measured against the ends of its own curve on the second scre
   source = Screen.from_profile(profile)
   profile.set(tags.curve(:green), fixed.encode([10_000_000, 80_000_000]))
   profile.set(tags.curve(:blue), fixed.encode([30_000_000, 60_000_000]))
-  lines = listed(
-    Table(Link { source: :real(source), target: Screen.from_profile(profile) }, Grid { steps: 2 })
-  )
+  lines = printed_clips(table_of(source, Screen.from_profile(profile), 2))
   expect lines.first() == "#000000  #000000  green 10.00% under, blue 30.00% under"
   expect lines.last() == "#ffffff  #ffffff  green 20.00% over, blue 40.00% over"
 }
