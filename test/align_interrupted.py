@@ -10,7 +10,7 @@ import signal
 import subprocess
 import time
 
-from places import OLD_TABLE, PROFILES, PROGRAM, align_command, build_profiles, run, snapshot
+from align_helpers import OLD_TABLE, PROFILES, PROGRAM, align_command, build_profiles, run, snapshot
 
 ALREADY_SAVED = "monlink: already saved, so the tables may not agree: "
 

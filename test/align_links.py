@@ -8,7 +8,7 @@ import itertools
 import os
 import pathlib
 
-from places import OLD_TABLE, align_command, build_profiles, run, snapshot
+from align_helpers import OLD_TABLE, align_command, build_profiles, run, snapshot
 
 NAMES = ["left.cube", "middle.cube", "right.cube"]
 STARTS = ["", "{out}/"]

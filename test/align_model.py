@@ -223,21 +223,25 @@ def draw_screen(name, is_wild, starts_at_0):
     return screen
 
 
-random.seed(1)
-seen = collections.Counter()
-for case in range(300):
+def draw_screens(case, is_wild, starts_at_0):
+    """Draws two to eight screens. It calls `starts_at_0` for each."""
+    count = random.choice([2, 2, 3, 8])
+    return [draw_screen(f"screen{case}-{at}", is_wild, starts_at_0()) for at in range(count)]
+
+
+def draw_white():
+    return random.choice([None, None, None, 1, 90])
+
+
+def draw_without_pale(case):
     is_wild, starts_at_0, is_vivid = (random.random() < share for share in (0.4, 0.7, 0.5))
-    count = random.choice([2, 2, 3, 8])
-    screens = [draw_screen(f"screen{case}-{at}", is_wild, starts_at_0) for at in range(count)]
-    seen.update(check(screens, random.choice([None, None, None, 1, 90]), is_vivid))
+    return draw_screens(case, is_wild, lambda: starts_at_0), draw_white(), is_vivid
 
-assert len(seen) == 6 and min(seen.values()) >= 10, seen
 
-seen = collections.Counter()
-for case in range(300):
+def draw_with_pale(case):
+    """Pins shares that are often the least or just below, and may leave a primary unlit."""
     is_wild, is_vivid = random.random() < 0.3, random.random() < 0.3
-    count = random.choice([2, 2, 3, 8])
-    screens = [draw_screen(f"screen{case}-{at}", is_wild, random.random() < 0.9) for at in range(count)]
+    screens = draw_screens(case, is_wild, lambda: random.random() < 0.9)
     if random.random() < 0.2:
         screens[0].curves[random.randrange(3)] = [0, 0]
     try:
@@ -245,6 +249,19 @@ for case in range(300):
     except Refused:
         least = [5000] * 3
     pinned = [random.choice([max(n - 1, 0), n, n, random.randint(0, 10000), 10000]) for n in least]
-    seen.update(check(screens, random.choice([None, None, None, 1, 90]), is_vivid, pinned))
+    return screens, draw_white(), is_vivid, pinned
 
-assert len(seen) == 7 and min(seen.values()) >= 10, seen
+
+def check_drawn(draw, outcomes):
+    """Checks 300 drawn alignments, among which each of these outcomes has to be common."""
+    seen = collections.Counter()
+    for case in range(300):
+        seen.update(check(*draw(case)))
+    assert set(seen) == outcomes and min(seen.values()) >= 10, seen
+
+
+OUTCOMES = {"matched", "missed", "clipped", "too dull", "no luminance", "too dim"}
+
+random.seed(1)
+check_drawn(draw_without_pale, OUTCOMES)
+check_drawn(draw_with_pale, OUTCOMES | {"too little white"})

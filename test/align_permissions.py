@@ -9,7 +9,7 @@ import itertools
 import os
 import pathlib
 
-from places import OLD_TABLE, PROFILES, PROGRAM, align_command, build_profiles, run, snapshot
+from align_helpers import OLD_TABLE, PROFILES, PROGRAM, align_command, build_profiles, run, snapshot
 
 ME = os.geteuid(), os.getegid()
 OWNERS = [ME]

@@ -1,5 +1,5 @@
 #!/usr/bin/env python3
-"""Compares the built program with the textbook conversion between two ideal screens.
+"""Compares `build` and `link` with the textbook conversion between two ideal screens.
 
 The model works in floats, straight from the screens' primaries and gammas. It never sees a profile.
 """
