@@ -1,8 +1,5 @@
 #!/usr/bin/env python3
-"""Runs `align` through symbolic links that are spelled in every way, and asks the system about them.
-
-Either each table then opens by the name that the report gives, or it's refused and no file changes.
-"""
+"""Runs `align` through symbolic links: a few with exact answers, and then every spelling."""
 import collections
 import itertools
 import os
@@ -26,7 +23,7 @@ def lay_out(out):
     os.symlink("deep/deeper", f"{out}/door")
 
 
-def check(out, links):
+def check_layout(out, links):
     """Makes these links, of which the first is a table's. Returns align's exit code."""
     lay_out(out)
     for name, target in links:
@@ -47,17 +44,50 @@ def chain(size, way):
     return [(name, way + following) for name, following in zip(names, names[1:])]
 
 
+def align_through(out, target):
+    """Runs align in a new folder, where the middle table is a link to the target."""
+    os.mkdir(out)
+    os.symlink(target.format(out=os.path.abspath(out)), f"{out}/middle.cube")
+    return run(align_command(out))
+
+
+def check_a_full_path_inside_the_folder_is_followed():
+    assert align_through("full", "{out}/real").returncode == 0
+    assert pathlib.Path("full/real").read_text() == pathlib.Path("plain/middle.cube").read_text()
+
+    result = align_through("joined/", "{out}/left.cube")
+    assert result.returncode == 2 and "two tables would be one file" in result.stderr, result
+
+
+def check_a_link_that_leaves_or_names_a_folder_is_refused():
+    outside = os.path.abspath("plain/middle.cube")
+    for at, target in enumerate([outside, "{out}/old/", "{out}/old/.", "old/", "old/."]):
+        out = f"refused{at}"
+        result = align_through(out, target)
+        reason = "it's a link that can't be followed inside the folder"
+        assert (result.returncode, result.stderr) == (1, f"monlink: {out}/middle.cube: {reason}\n")
+        assert os.listdir(out) == ["middle.cube"]
+
+
+def check_every_spelling():
+    """Either each table opens by the name that the report gives, or no file changes."""
+    targets = ["".join(parts) for parts in itertools.product(STARTS, WAYS, ENDS, TAILS)]
+    layouts = [[("middle.cube", target)] for target in targets]
+    layouts += [[("middle.cube", "between"), ("between", target)] for target in targets]
+
+    # The system follows at most 40 links, counting those to folders.
+    layouts += [chain(size, "") for size in (40, 41)]
+    layouts += [chain(size, "here/") + [("here", ".")] for size in (20, 21)]
+
+    seen = collections.Counter(check_layout(f"out{at}", links) for at, links in enumerate(layouts))
+    assert seen[0] >= 50 and seen[1] >= 50, seen
+
+
+# The folder `plain` has the tables that align saves where there are no links.
 build_profiles()
 os.mkdir("plain")
 assert run(align_command("plain")).returncode == 0
 
-targets = ["".join(parts) for parts in itertools.product(STARTS, WAYS, ENDS, TAILS)]
-layouts = [[("middle.cube", target)] for target in targets]
-layouts += [[("middle.cube", "between"), ("between", target)] for target in targets]
-
-# The system follows at most 40 links, counting those to folders.
-layouts += [chain(size, "") for size in (40, 41)]
-layouts += [chain(size, "here/") + [("here", ".")] for size in (20, 21)]
-
-seen = collections.Counter(check(f"out{at}", links) for at, links in enumerate(layouts))
-assert seen[0] >= 50 and seen[1] >= 50, seen
+check_a_full_path_inside_the_folder_is_followed()
+check_a_link_that_leaves_or_names_a_folder_is_refused()
+check_every_spelling()
